@@ -1,0 +1,38 @@
+// The statistics of a counting experiment. All of the floating-point physics is in this file.
+
+// Probabilities are whole numbers of parts in a trillion, so that they add up exactly.
+pub const certain = 1_000_000_000_000
+
+pub type Probability = Int where 0 <= it <= certain
+pub type Ratio = F64 where 0.0 <= it <= 1.0
+
+// The probability of seeing `count` events when `mean` are expected. It's rounded down, so that
+// rounding doesn't help a row to reach its target.
+pub fn probability(count: Int, mean: F64) -> Probability {
+  logarithm = log_likelihood(count, mean) - (F64(count) + 1.0).ln_gamma()
+  (logarithm.exp() * F64(certain)).floor().to_int_clamped(0, certain)
+}
+
+// The signal that makes `count` likeliest. A signal can't be negative, however low the count is.
+pub fn best_signal(count: Int, background: F64) -> F64 { best_mean(count, background) - background }
+
+pub fn best_probability(count: Int, background: F64) -> Probability {
+  probability(count, best_mean(count, background))
+}
+
+// How well `signal` explains `count`, compared with the signal that explains it best.
+pub fn likelihood_ratio(count: Int, signal: F64, background: F64) -> Ratio {
+  trial = log_likelihood(count, signal + background)
+  best = log_likelihood(count, best_mean(count, background))
+
+  // When the trial signal is the best one, rounding can put it a hair ahead of itself.
+  Ratio.of(min(trial - best, 0.0).exp()) else panic("a likelihood ratio isn't a number")
+}
+
+fn best_mean(count: Int, background: F64) -> F64 { max(F64(count), background) }
+
+// This leaves out the factorial, which cancels in a ratio. Zero events are a case of their own,
+// since 0 × ln 0 isn't a number.
+fn log_likelihood(count: Int, mean: F64) -> F64 {
+  if count == 0 { -mean } else { F64(count) * mean.ln() - mean }
+}
