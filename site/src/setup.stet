@@ -1,0 +1,38 @@
+// What a student can choose. The limits take in all of the paper's tables, and the tallest grid
+// has room for the interval of the largest count.
+import ./row { Signal, Target }
+
+pub const max_background = 20.0
+pub const max_observed = 30
+pub const max_top = 50
+
+pub type Background = F64 where 0.0 <= it <= max_background, "Enter a number from 0 to 20."
+pub type Observed = Int where 0 <= it <= max_observed, "Enter a whole number from 0 to 30."
+pub type Top = Int where 1 <= it <= max_top, "Enter a whole number from 1 to 50."
+
+pub table Confidence | label: Str | target: Target {
+  cl68               | "68.27%"   | 682_700_000_000
+  cl90               | "90%"      | 900_000_000_000
+  cl95               | "95%"      | 950_000_000_000
+  cl99               | "99%"      | 990_000_000_000
+}
+
+pub table Step | size: Signal {
+  whole        | 1.0
+  half         | 0.5
+  quarter      | 0.25
+  tenth        | 0.1
+  twentieth    | 0.05
+  hundredth    | 0.01
+}
+
+// The signals to test, which go from zero to `top`.
+pub data Grid { top: Top, step: Step }
+
+pub fn Grid.last_row(self) -> Size {
+  claim result * @step.size.units == @top * 100
+
+  @top * 100 / @step.size.units
+}
+
+pub fn Grid.signal(self, row: Size) -> Signal { @step.size * row }
