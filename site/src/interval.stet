@@ -1,0 +1,81 @@
+// Slices a belt at the count that was observed.
+import ./belt { Belt }
+import ./poisson
+import ./row { Row, Signal, events }
+
+// `first` and `last` are rows of the belt, and both are in the interval.
+pub data Interval { first: Size, last: Size, touches_edge: Bool }
+
+pub fn Interval.has(self, row: Size) -> Bool { @first <= row <= @last }
+
+// Returns none if no row contains the count. The edge that it can touch is the top of the grid.
+// Zero is where signals end, and not just where the testing did.
+pub fn slice(belt: Belt, observed: Int) -> Interval? {
+  // No tested signal that accepts the observation is ever ruled out.
+  claim every at in 0..belt.rows.size {
+    if belt.rows[at].contains(observed) {
+      result is some(found) and found.first <= at <= found.last
+    }
+  }
+
+  // It's no wider than that takes.
+  claim if result is some(found) {
+    found.first <= found.last < belt.rows.size
+      and belt.rows[found.first].contains(observed)
+      and belt.rows[found.last].contains(observed)
+  }
+
+  claim if result is some(found) { found.touches_edge == (found.last == belt.rows.size - 1) }
+
+  first = try belt.rows.find_where(row => row.contains(observed))
+  last = try belt.rows.find_last_where(row => row.contains(observed))
+  Interval { first, last, touches_edge: last == belt.rows.size - 1 }
+}
+
+// What a slice amounts to.
+// - `cut_off`: the interval touches the top of the grid.
+// - `resumes`: it stops short of the top, but only in a gap, and a higher row has the count again.
+// - `missed`: no row of the grid has the count.
+pub table Verdict | is_complete: Bool {
+  upper_limit     | true
+  two_sided       | true
+  cut_off         | false
+  resumes         | false
+  missed          | false
+}
+
+pub fn judge(belt: Belt, observed: Int) -> Verdict {
+  // The place where the testing stopped is never passed off as a limit.
+  claim if belt.rows[belt.rows.size - 1].contains(observed) { not result.is_complete }
+
+  // Nobody is told that they've ruled out zero when background alone accepts their count.
+  claim if result == :two_sided { not belt.rows[0].contains(observed) }
+  claim if result == :upper_limit { belt.rows[0].contains(observed) }
+  claim (result == :cut_off) == belt.rows[belt.rows.size - 1].contains(observed)
+
+  found = slice(belt, observed) else return :missed
+  if found.touches_edge { return :cut_off }
+  if highest_signal_above(belt, observed) is not none { return :resumes }
+  if found.first == 0 { :upper_limit } else { :two_sided }
+}
+
+// Carries the grid on past its top, and returns the last signal there whose row has the count.
+pub fn highest_signal_above(belt: Belt, observed: Int) -> Signal? {
+  var highest: Signal? = none
+  var signal = belt.grid.signal(belt.rows.size)
+  while not is_out_of_reach(belt, observed, events(signal)) {
+    if Row(signal, belt.background, belt.confidence.target).contains(observed) { highest = signal }
+    signal += belt.grid.step.size
+  }
+
+  highest
+}
+
+// By Chernoff's bound on each tail, the counts whose ratio is at most R have at most 2R of the
+// probability. If a row can spare that much, it's full before it comes to any of them. A count's
+// ratio only falls once the signal is past its best one, so the same goes for every higher row.
+fn is_out_of_reach(belt: Belt, count: Int, signal: F64) -> Bool {
+  spare = 1.0 - F64(belt.confidence.target) / F64(poisson.certain)
+  signal > poisson.best_signal(count, belt.background)
+    and 2.0 * poisson.likelihood_ratio(count, signal, belt.background) < spare
+}
