@@ -36,3 +36,7 @@ pub fn Grid.last_row(self) -> Size {
 }
 
 pub fn Grid.signal(self, row: Size) -> Signal { @step.size * row }
+
+pub fn Grid.row_at_or_below(self, signal: Signal) -> Size {
+  (signal.units / @step.size.units).clamp(0, @last_row())
+}
