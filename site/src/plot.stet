@@ -1,0 +1,35 @@
+// What the charts share. They place everything by percentages, so that a chart fills any width
+// while its text stays the same size.
+
+pub fn percent(fraction: F64) -> F64 { (fraction * 100.0).round_to(3) }
+
+// An axis that's cut into equal bands, one for each whole number from `first` to `last`.
+pub data Bands { first: Int = 0, last: Int }
+
+pub fn Bands.size(self) -> Int { @last - @first + 1 }
+pub fn Bands.length(self, bands: F64) -> F64 { percent(bands / F64(@size())) }
+pub fn Bands.start(self, band: Int, inset: F64 = 0.0) -> F64 { @length(F64(band - @first) + inset) }
+pub fn Bands.middle(self, band: Int) -> F64 { @start(band, inset: 0.5) }
+
+// For an axis that runs upward, the band that's as far from the top as `band` is from the bottom.
+pub fn Bands.flipped(self, band: Int) -> Int { @first + @last - band }
+
+// The smallest round spacing that cuts `span` into at most `most` parts.
+pub fn tick_spacing(span: Int, most: Int) -> Int {
+  [1, 2, 5, 10, 20, 50].first_where(spacing => span <= spacing * most) else 100
+}
+
+pub view CountTicks(counts: Bands) {
+  spacing = tick_spacing(counts.size(), 16)
+
+  for count in counts.first..=counts.last if count % spacing == 0 {
+    <text class="count-tick" x="{counts.middle(count)}%" y="100%" dy="16">"{count}"</text>
+  }
+}
+
+pub view ValueTick(y: F64, label: Str) {
+  <g class="value-tick">
+    <line x1="0" x2="100%" y1="{y}%" y2="{y}%"/>
+    <text x="-8" y="{y}%" dy="4">{label}</text>
+  </g>
+}

@@ -1,0 +1,22 @@
+// Reads the charts back, in their own units.
+import test_tabs { BrowserTab, css }
+
+// An attribute such as x="12.5%", for an axis that's `span` units long.
+pub fn measure(tab: BrowserTab, selector: Str, name: Str, span: F64) -> F64 {
+  text = tab.attribute(css(selector), name) else panic("the attribute is missing")
+  number = text.replace("%", "").to_float() else panic("the attribute isn't a number")
+  number * span / 100.0
+}
+
+// Each rectangle in a group of the belt, as its count, its first row and its last row.
+pub fn belt_cells(tab: BrowserTab, group: Str, columns: F64, rows: F64) -> List<(Int, Int, Int)> {
+  List.filled_by(tab.count(css("#belt {group} > *")), at => {
+    child = "#belt {group} > :nth-child({at + 1})"
+    rect = "rect:is({child}), {child} rect"
+    top = rows - measure(tab, rect, "y", rows)
+    bottom = top - measure(tab, rect, "height", rows)
+    (whole(measure(tab, rect, "x", columns)), whole(bottom), whole(top) - 1)
+  })
+}
+
+pub fn whole(number: F64) -> Int { number.round().to_int_clamped() }
