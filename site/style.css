@@ -34,8 +34,31 @@ h2 { font-family: var(--font-heading); font-size: 1.35rem }
 
 .panel > header { display: flex; flex-wrap: wrap; align-items: baseline; justify-content: space-between; gap: 0.25rem 1rem }
 
+.panel figure { display: flex; flex: 1; flex-direction: column; margin: 0 }
+
+.callout {
+  padding: 0.6rem 0.85rem;
+  border-radius: 8px;
+  background: color-mix(in srgb, var(--tone) 11%, transparent);
+}
+
+.legend {
+  display: flex;
+  gap: 0.8rem;
+  margin: 0;
+  padding: 0;
+  list-style: none;
+  font-size: 0.8rem;
+  color: var(--muted-foreground);
+}
+
+.legend li { --tone: var(--waiting); display: flex; align-items: center; gap: 0.3rem; margin: 0 }
+.legend li::before { content: ""; padding: 0.33rem; border-radius: 2px; background: var(--tone) }
+.legend .accepted { --tone: var(--accepted) }
+.legend .newest { --tone: var(--newest) }
+
 /* A plot's svg is just the area inside its axes, and the labels hang out into the padding. */
-.plot { position: relative; height: var(--height) ; margin: 0.5rem 0.25rem 1.4rem 2.4rem }
+.plot { position: relative; margin: 0.5rem 0.25rem 1.4rem 2.4rem }
 .plot > svg { position: absolute; width: 100%; height: 100%; overflow: visible; user-select: none }
 .plot text { font-size: 11.5px; fill: var(--muted-foreground); text-anchor: middle }
 .plot .value-tick text { text-anchor: end }

@@ -1,6 +1,7 @@
 import ./belt_chart { BeltChart }
 import ./bench
 import ./controls { Controls }
+import ./row_panel { RowPanel }
 
 view Page() {
   <main>
@@ -9,6 +10,7 @@ view Page() {
       <p class="muted">"How a handful of events becomes a limit, the Feldman–Cousins way."</p>
     </header>
     <div class="pair">
+      <RowPanel/>
       <section class="panel">
         <header>
           <h2>"Stack the rows into a belt"</h2>

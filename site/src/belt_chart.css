@@ -1,4 +1,3 @@
-figure { display: flex; flex: 1; flex-direction: column }
 .plot { flex: 1; min-height: 18rem }
 
 .stacked { fill: var(--accepted); opacity: 0.7 }

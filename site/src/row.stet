@@ -56,6 +56,9 @@ fn counts_needed(ranked: [Candidate], target: Target) -> Size? {
 // The counts that are in once the row is finished, in the order that they entered.
 pub fn Row.accepted(self) -> [Candidate] { @ranked[..@size] }
 
+// Those, and then the three that came nearest to getting in.
+pub fn Row.contenders(self) -> [Candidate] { @ranked[..min(@size + 3, @ranked.size)] }
+
 pub fn Row.contains(self, count: Int) -> Bool {
   @accepted().any(candidate => candidate.count == count)
 }

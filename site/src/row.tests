@@ -20,7 +20,7 @@ test "with nothing expected, only zero is accepted" {
   expect counts(Row(0.0, 0.0, ninety_percent)) == [0]
 }
 
-test "a row has no holes, and no unranked count beats one in it" (signal: u16, background: u16) {
+test "a row has no holes, and no unranked count beats a contender" (signal: u16, background: u16) {
   expected = F64(background % 20_001) / 1000.0
   row = Row(Signal.units(signal % 5001), expected, each(682_700_000_000, 990_000_000_000))
   accepted = counts(row).sorted()
@@ -29,5 +29,6 @@ test "a row has no holes, and no unranked count beats one in it" (signal: u16, b
   for count in row.ranked.size..row.ranked.size + 50 {
     ratio = poisson.likelihood_ratio(count, events(row.signal), expected)
     expect ratio < row.ranked[row.size - 1].ratio
+    expect row.contenders().all(candidate => candidate.ratio >= ratio)
   }
 }

@@ -1,0 +1,18 @@
+.plot { flex: 1; min-height: 5.5rem }
+.plot.ranked { margin-top: 1.4rem }
+
+.marks { color: var(--waiting); fill: currentColor; transition: color 0.15s }
+.admitted { color: var(--accepted) }
+.newest { color: var(--newest) }
+
+.best { fill: none; stroke: currentColor }
+.stem { stroke: currentColor; stroke-width: 2 }
+.waterline { stroke: var(--newest); stroke-dasharray: 4 3 }
+
+.plot .admitted .rank { fill: var(--foreground); font-weight: 600 }
+.plot.crowded .rank { font-size: 9.5px }
+.packed .marks:not(.newest) .rank { display: none }
+
+@media (max-width: 40rem) {
+  .crowded .marks:not(.newest) .rank { display: none }
+}

@@ -1,0 +1,118 @@
+// The open row's counts: how probable each one is, and its likelihood ratio.
+import ./bench
+import ./plot { Bands, CountTicks, ValueTick, percent }
+import ./poisson
+import ./row { Row }
+
+const one_percent = poisson.certain / 100
+
+// `place` is the count's position in the ranking, from zero.
+data Column { key count: Int, place: Int, probability: Int, best_probability: Int, ratio: F64 }
+
+live counts = counts_around(bench.work.row())
+live columns = columns_of(bench.work.row(), bench.work.belt.background, @counts)
+
+// The ends are multiples of five, so that the axis holds still from one row to the next.
+fn counts_around(row: Row) -> Bands {
+  accepted = row.accepted().map(candidate => candidate.count).sorted()
+  Bands {
+    first: max(accepted[0] - 2, 0) / 5 * 5,
+    last: (accepted[row.size - 1] + 2).ceil_div(5) * 5,
+  }
+}
+
+fn columns_of(row: Row, background: F64, shown: Bands) -> List<Column> {
+  var found = List<Column>()
+  for place, candidate in row.ranked {
+    if not (shown.first <= candidate.count <= shown.last) { continue }
+    found.push(Column {
+      count: candidate.count,
+      place,
+      probability: candidate.probability,
+      best_probability: poisson.best_probability(candidate.count, background),
+      ratio: candidate.ratio,
+    })
+  }
+
+  found.sorted_by(column => column.count)
+}
+
+pub view ProbabilityChart() {
+  tallest = (@columns.map(column => column.best_probability).max() else 0).ceil_div(one_percent)
+  spacing = plot.tick_spacing(tallest, 5)
+  ceiling = tallest.ceil_div(spacing) * spacing
+
+  <div class="plot">
+    <svg id="probabilities" role="img" aria-label="The probability of each count">
+      for tick in 0..=ceiling by spacing {
+        <ValueTick y={percent(1.0 - F64(tick) / F64(ceiling))} label="{tick}%"/>
+      }
+      <CountTicks counts={@counts}/>
+      for column in @columns {
+        <Marks place={column.place}>
+          <Bar
+            count={column.count}
+            probability={column.best_probability}
+            ceiling={ceiling}
+            class="best"
+          />
+          <Bar
+            count={column.count}
+            probability={column.probability}
+            ceiling={ceiling}
+            class="trial"
+          />
+        </Marks>
+      }
+    </svg>
+  </div>
+}
+
+// `ceiling` is the percentage at the top of the chart.
+view Bar(count: Int, probability: Int, ceiling: Int, ...rect) {
+  share = F64(probability) / F64(ceiling * one_percent)
+  <rect
+    x="{@counts.start(count, inset: 0.14)}%"
+    width="{@counts.length(0.72)}%"
+    y="{percent(1.0 - share)}%"
+    height="{percent(share)}%"
+    rx="2"
+    ...
+  />
+}
+
+pub view RatioChart() {
+  <div class="plot ranked" class.crowded={@counts.size() > 21} class.packed={@counts.size() > 41}>
+    <svg id="ratios" role="img" aria-label="The likelihood ratio and rank of each count">
+      for tick in [0, 5, 10] {
+        <ValueTick y={F64(100 - tick * 10)} label={(F64(tick) / 10.0).to_fixed(1)}/>
+      }
+      <CountTicks counts={@counts}/>
+      if bench.work.entered().last() is some(newest) {
+        y = percent(1.0 - newest.ratio)
+        <line class="waterline" x1="0" x2="100%" y1="{y}%" y2="{y}%"/>
+      }
+      for column in @columns {
+        (x, y) = (@counts.middle(column.count), percent(1.0 - column.ratio))
+        <Marks place={column.place}>
+          <line class="stem" x1="{x}%" x2="{x}%" y1="{y}%" y2="100%"/>
+          <circle cx="{x}%" cy="{y}%" r="4.5"/>
+          if column.place < bench.work.row().contenders().size {
+            <text class="rank" x="{x}%" y="{y}%" dy="-9">"{column.place + 1}"</text>
+          }
+        </Marks>
+      }
+    </svg>
+  </div>
+}
+
+// Colors a count's marks by whether it has entered the row.
+view Marks(place: Int, children: view()) {
+  <g
+    class="marks"
+    class.admitted={place < bench.work.admitted}
+    class.newest={place == bench.work.admitted - 1}
+  >
+    children()
+  </g>
+}

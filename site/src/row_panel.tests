@@ -1,0 +1,60 @@
+import test_tabs { css, open_tab }
+import ./reading { measure }
+
+with test_tabs
+
+test "the last counts of a row enter by ratio, and are talked through" {
+  tab = open_tab("/")
+  expect tab.texts(css("#row-title")) == ["Fill the row for μ = 5.00"]
+  expect tab.texts(css("#held")) == ["The row holds 62.46%"]
+
+  // Five is more probable than eleven, but has a lower ratio.
+  tab.click("Next count")
+  expect tab.texts(css("#narration strong")) == ["n = 11 enters, with rank 6."]
+  expect tab.has_text(
+    css("#narration"),
+    "of 7.21%, and its best signal, 8.00, gives 11.93%. So R = 0.605.",
+  )
+
+  for _ in 0..3 { tab.click("Next count") }
+  expect tab.texts(css("#held")) == ["The row holds 89.38%"]
+  expect tab.has_text(css("#narration"), "The row is still short of 90%.")
+
+  tab.click("Next count")
+  expect tab.texts(css("#held")) == ["The row holds 92.34%"]
+  expect tab.texts(css("#narration strong")) == ["n = 13 fills the row, which accepts 4 to 13."]
+  expect tab.texts(css(".meter span")) == ["8", "9", "7", "10", "6", "11", "5", "12", "4", "13"]
+
+  tab.click("Next count")
+  expect tab.texts(css("#held")) == ["The row holds 0.00%"]
+  expect tab.texts(css("#narration strong")) == ["Suppose that the signal is 5.25."]
+}
+
+test "the tie in the first row is explained" {
+  tab = open_tab("/")
+  tab.click("Start over")
+  tab.click("Next count")
+  expect tab.texts(css("#narration strong")) == ["n = 0 enters, with rank 1."]
+  expect tab.has_text(css("#narration"), "So R = 1. Ties go to the lower count.")
+}
+
+test "the charts draw each count's probabilities, ratio and rank" {
+  tab = open_tab("/")
+  expect tab.texts(css("#probabilities .value-tick")).last() == "25%"
+
+  // The newest count is 6, on an axis from 0 to 15.
+  expect measure(tab, "#probabilities .newest .trial", "height", 25.0).is_near(12.214, 0.001)
+  expect measure(tab, "#probabilities .newest .best", "height", 25.0).is_near(16.062, 0.001)
+  expect measure(tab, "#probabilities .newest .trial", "x", 16.0).floor() == 6.0
+  expect measure(tab, "#ratios .newest circle", "cx", 16.0).is_near(6.5, 0.001)
+  expect measure(tab, "#ratios .newest circle", "cy", 1.0).is_near(1.0 - 0.7604, 0.0001)
+  expect measure(tab, "#ratios .waterline", "y1", 1.0).is_near(1.0 - 0.7604, 0.0001)
+  expect tab.texts(css("#ratios .rank")).join(" ") == "12 9 7 5 3 1 2 4 6 8 10 11 13"
+  expect tab.texts(css("#ratios .admitted .rank")).join(" ") == "5 3 1 2 4"
+}
+
+test "the meter is to scale" {
+  tab = open_tab("/")
+  expect tab.attribute(css(".meter span", text: "6"), "style")?.contains("width: 12.214%") == true
+  expect tab.attribute(css(".meter i"), "style")?.contains("left: 90%") == true
+}
