@@ -1,7 +1,9 @@
+import widgets/toasts
 import ./belt_chart { BeltChart }
 import ./bench
 import ./controls { Controls }
 import ./row_panel { RowPanel }
+import ./setup_panel { SetupPanel }
 
 view Page() {
   <main>
@@ -9,6 +11,7 @@ view Page() {
       <h1>"Building a Confidence Belt"</h1>
       <p class="muted">"How a handful of events becomes a limit, the Feldman–Cousins way."</p>
     </header>
+    <SetupPanel/>
     <div class="pair">
       <RowPanel/>
       <section class="panel">
@@ -22,5 +25,6 @@ view Page() {
       </section>
     </div>
     <Controls/>
+    <toasts.ToastList/>
   </main>
 }

@@ -1,7 +1,7 @@
 // The page's state: the experiment, and how far its belt has been built.
 import ./belt { Belt }
 import ./construction { Construction }
-import ./setup { Grid, Observed }
+import ./setup { Background, Confidence, Grid, Observed }
 
 pub type Move = start_over | previous_row | previous_count | next_count | next_row
 
@@ -33,4 +33,20 @@ pub fn make(move: Move) {
     :next_count => @work.next_count()
     :next_row => @work.next_row()
   }
+}
+
+pub fn set_observed(count: Observed) { @observed = count }
+
+pub fn set_background(background: Background) {
+  rebuild(background, @work.belt.confidence, @work.belt.grid)
+}
+
+pub fn set_confidence(confidence: Confidence) {
+  rebuild(@work.belt.background, confidence, @work.belt.grid)
+}
+
+pub fn set_grid(grid: Grid) { rebuild(@work.belt.background, @work.belt.confidence, grid) }
+
+fn rebuild(background: Background, confidence: Confidence, grid: Grid) {
+  @work = @work.carried_to(Belt(background, confidence, grid))
 }

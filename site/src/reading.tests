@@ -1,4 +1,4 @@
-// Reads the charts back, in their own units.
+// Helpers for the page tests, mostly for reading the charts back in their own units.
 import test_tabs { BrowserTab, css }
 
 // An attribute such as x="12.5%", for an axis that's `span` units long.
@@ -20,3 +20,8 @@ pub fn belt_cells(tab: BrowserTab, group: Str, columns: F64, rows: F64) -> List<
 }
 
 pub fn whole(number: F64) -> Int { number.round().to_int_clamped() }
+
+pub fn enter(tab: BrowserTab, field: Str, text: Str) {
+  tab.type(field, text)
+  tab.press("enter")
+}

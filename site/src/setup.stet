@@ -6,9 +6,9 @@ pub const max_background = 20.0
 pub const max_observed = 30
 pub const max_top = 50
 
-pub type Background = F64 where 0.0 <= it <= max_background, "Enter a number from 0 to 20."
-pub type Observed = Int where 0 <= it <= max_observed, "Enter a whole number from 0 to 30."
-pub type Top = Int where 1 <= it <= max_top, "Enter a whole number from 1 to 50."
+pub type Background = F64 where 0.0 <= it <= max_background
+pub type Observed = Int where 0 <= it <= max_observed
+pub type Top = Int where 1 <= it <= max_top
 
 pub table Confidence | label: Str | target: Target {
   cl68               | "68.27%"   | 682_700_000_000
