@@ -34,9 +34,12 @@ h2 { font-family: var(--font-heading); font-size: 1.35rem }
 
 .panel > header { display: flex; flex-wrap: wrap; align-items: baseline; justify-content: space-between; gap: 0.25rem 1rem }
 
+.panel p { margin: 0 }
 .panel figure { display: flex; flex: 1; flex-direction: column; margin: 0 }
 
 .callout {
+  min-height: 6.1rem;
+  align-content: center;
   padding: 0.6rem 0.85rem;
   border-radius: 8px;
   background: color-mix(in srgb, var(--tone) 11%, transparent);

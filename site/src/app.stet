@@ -1,6 +1,5 @@
 import widgets/toasts
-import ./belt_chart { BeltChart }
-import ./bench
+import ./belt_panel { BeltPanel }
 import ./controls { Controls }
 import ./row_panel { RowPanel }
 import ./setup_panel { SetupPanel }
@@ -14,15 +13,7 @@ view Page() {
     <SetupPanel/>
     <div class="pair">
       <RowPanel/>
-      <section class="panel">
-        <header>
-          <h2>"Stack the rows into a belt"</h2>
-          <p id="stacked" class="muted">
-            "{bench.work.stacked} of {bench.work.belt.rows.size} rows"
-          </p>
-        </header>
-        <BeltChart/>
-      </section>
+      <BeltPanel/>
     </div>
     <Controls/>
     <toasts.ToastList/>

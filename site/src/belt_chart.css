@@ -1,7 +1,33 @@
-.plot { flex: 1; min-height: 18rem }
+.plot { flex: 1; min-height: 16rem; margin-top: 1.3rem }
 
 .stacked { fill: var(--accepted); opacity: 0.7 }
 .rule { stroke: var(--card); stroke-width: 0.8 }
 .open-band { fill: var(--card); stroke: var(--foreground); stroke-opacity: 0.55 }
 .open-row { fill: var(--accepted) }
 .newest { fill: var(--newest) }
+
+.observation line { stroke: var(--observed); stroke-width: 1.5; stroke-dasharray: 4 4 }
+.plot .observation text { fill: var(--observed); font-weight: 600 }
+
+.slice { fill: var(--observed) }
+.shadow { opacity: 0.13 }
+.span { stroke: var(--observed); stroke-width: 4; stroke-linecap: round }
+
+.plot .limit {
+  fill: var(--observed);
+  stroke: var(--card);
+  stroke-width: 4;
+  stroke-linejoin: round;
+  paint-order: stroke;
+  font-size: 13px;
+  font-weight: 700;
+  text-anchor: start;
+}
+
+@media (prefers-reduced-motion: no-preference) {
+  .slice { animation: appear 0.5s ease-out }
+}
+
+@keyframes appear {
+  from { opacity: 0 }
+}

@@ -1,5 +1,6 @@
 // The belt, with counts across and signals upward.
 import ./bench
+import ./interval { Interval }
 import ./plot { Bands, CountTicks, ValueTick }
 
 // Beyond this many, rows are too thin to draw a line between.
@@ -18,6 +19,8 @@ pub view BeltChart() {
         <CountTicks counts={@counts}/>
         <StackedRows/>
         <OpenRow/>
+        <Observation/>
+        if bench.work.is_sliced and bench.found is some(span) { <SlicedColumn span={span}/> }
       </svg>
     </div>
     <p class="axis-title across"><strong>"Count n"</strong></p>
@@ -66,6 +69,43 @@ view OpenRow() {
         <Cells count={candidate.count} first={at} last={at}/>
       </g>
     }
+  </g>
+}
+
+view Observation() {
+  x = @counts.middle(bench.observed)
+
+  <g class="observation">
+    <line x1="{x}%" x2="{x}%" y1="0" y2="100%"/>
+    <text x="{x}%" y="-6">"observed {bench.observed}"</text>
+  </g>
+}
+
+// The observed count's cells, and their shadow on the axis of signals.
+view SlicedColumn(span: Interval) {
+  (top, bottom) = (@rows.middle(@rows.flipped(span.last)), @rows.middle(@rows.flipped(span.first)))
+
+  <g class="slice">
+    <rect
+      class="shadow"
+      x="0"
+      width="{@counts.start(bench.observed)}%"
+      y="{top}%"
+      height="{bottom - top}%"
+    />
+    <g class="sliced">
+      for run in bench.work.belt.runs(bench.observed, @rows.size()) {
+        <Cells count={bench.observed} first={run.first} last={run.last}/>
+      }
+    </g>
+    <line class="span" x1="-3" x2="-3" y1="{top}%" y2="{bottom}%"/>
+    <text class="limit" x="5" y="{bottom}%" dy="-4">
+      "{bench.work.belt.rows[span.first].signal}"
+    </text>
+    <text class="limit" x="5" y="{top}%" dy={if span.touches_edge { 14 } else { -5 }}>
+      "{bench.work.belt.rows[span.last].signal}"
+      if not bench.verdict.is_complete { " ↑ incomplete" }
+    </text>
   </g>
 }
 

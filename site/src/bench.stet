@@ -1,12 +1,16 @@
 // The page's state: the experiment, and how far its belt has been built.
 import ./belt { Belt }
 import ./construction { Construction }
+import ./interval
 import ./setup { Background, Confidence, Grid, Observed }
 
-pub type Move = start_over | previous_row | previous_count | next_count | next_row
+pub type Move = start_over | previous_row | previous_count | next_count | next_row | slice
 
 pub var work = opening()
 pub var observed: Observed = 4
+
+pub live found = interval.slice(@work.belt, @observed)
+pub live verdict = interval.judge(@work.belt, @observed)
 
 // The page opens partway through a row, partway up the belt, where there's the most to see.
 fn opening() -> Construction {
@@ -22,6 +26,7 @@ pub fn can(move: Move) -> Bool {
     :previous_row => @work.at > 0
     :previous_count => not @work.is_at_start()
     :next_count | :next_row => not @work.is_at_end()
+    :slice => not @work.is_sliced
   }
 }
 
@@ -32,6 +37,7 @@ pub fn make(move: Move) {
     :previous_count => @work.previous_count()
     :next_count => @work.next_count()
     :next_row => @work.next_row()
+    :slice => @work.slice()
   }
 }
 
@@ -46,6 +52,8 @@ pub fn set_confidence(confidence: Confidence) {
 }
 
 pub fn set_grid(grid: Grid) { rebuild(@work.belt.background, @work.belt.confidence, grid) }
+
+pub fn extend_grid() { set_grid(interval.grid_with_room(@work.belt, @observed)) }
 
 fn rebuild(background: Background, confidence: Confidence, grid: Grid) {
   @work = @work.carried_to(Belt(background, confidence, grid))

@@ -2,6 +2,7 @@
 import ./belt { Belt }
 import ./poisson
 import ./row { Row, Signal, events }
+import ./setup { Grid }
 
 // `first` and `last` are rows of the belt, and both are in the interval.
 pub data Interval { first: Size, last: Size, touches_edge: Bool }
@@ -59,8 +60,14 @@ pub fn judge(belt: Belt, observed: Int) -> Verdict {
   if found.first == 0 { :upper_limit } else { :two_sided }
 }
 
+// A taller grid, whose top is clear of every row that has the count.
+pub fn grid_with_room(belt: Belt, observed: Int) -> Grid {
+  reach = highest_signal_above(belt, observed)?.to_int(:ceiling) else belt.grid.top
+  Grid { ..belt.grid, top: min(reach + 1, setup.max_top) }
+}
+
 // Carries the grid on past its top, and returns the last signal there whose row has the count.
-pub fn highest_signal_above(belt: Belt, observed: Int) -> Signal? {
+fn highest_signal_above(belt: Belt, observed: Int) -> Signal? {
   var highest: Signal? = none
   var signal = belt.grid.signal(belt.rows.size)
   while not is_out_of_reach(belt, observed, events(signal)) {

@@ -1,5 +1,5 @@
-.meter-title { display: flex; justify-content: space-between; margin-bottom: 0.3rem }
-.meter { position: relative; display: flex; height: 1.5rem; background: var(--muted) }
+.meter-title { display: flex; justify-content: space-between }
+.meter { position: relative; display: flex; height: 1.5rem; margin: 0.35rem 0; background: var(--muted) }
 
 .meter span {
   container-type: inline-size;
@@ -14,14 +14,23 @@
 }
 
 .meter span:last-of-type { background: var(--newest) }
-.meter i { position: absolute; inset-block: -4px; border-left: 2px solid var(--foreground) }
+
+/* The target is marked from above and below, so that it doesn't hide a count. */
+.meter i {
+  position: absolute;
+  inset-block: -4px;
+  translate: -50%;
+  border: solid transparent;
+  border-width: 9px 4px;
+  border-block-color: var(--foreground);
+}
 
 /* A sliver has no room for its count. */
 @container (max-width: 14px) {
   .meter b { opacity: 0 }
 }
 
-.callout { --tone: var(--newest); min-height: 5.4rem }
+.callout { --tone: var(--newest) }
 .callout strong { display: block }
 .finished { --tone: var(--accepted) }
 

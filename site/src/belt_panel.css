@@ -1,0 +1,20 @@
+.callout {
+  --tone: var(--observed);
+  display: flex;
+  flex-wrap: wrap;
+  align-items: center;
+  gap: 0.25rem 0.75rem;
+  outline: none;
+}
+
+.question { flex: 1 1 14rem }
+.question strong { display: block }
+.explanation { flex-basis: 100% }
+.end { margin-left: auto }
+
+button { background: var(--card) }
+button.slice { background: var(--observed); color: var(--card) }
+button:hover { filter: brightness(0.94) }
+.badge:not(.warning) { background: var(--card) }
+
+#limits { color: var(--observed); font: 700 1.6rem / 1.2 var(--font-heading) }

@@ -1,0 +1,67 @@
+import test_tabs { BrowserTab, css, open_tab }
+import ./reading { belt_cells, enter, measure }
+
+with test_tabs
+
+fn conclusion_of(tab: BrowserTab) -> List<Text> { tab.texts(css("#limits, #verdict")) }
+
+test "slicing finishes the belt and gives an upper limit, which a finer grid sharpens" {
+  tab = open_tab("/")
+  expect conclusion_of(tab).is_empty()
+  tab.click("Finish and slice")
+  expect tab.texts(css("#stacked")) == ["49 of 49 rows"]
+  expect conclusion_of(tab) == ["0.00 ≤ μ ≤ 5.50", "Upper limit, 90% CL"]
+  tab.click("Refine to 0.01")
+  expect conclusion_of(tab) == ["0.00 ≤ μ ≤ 5.59", "Upper limit, 90% CL"]
+  tab.click("Start over")
+  expect conclusion_of(tab).is_empty() and tab.count(css("#belt .slice")) == 0
+}
+
+test "the slice follows the observation, in words and on the chart" {
+  tab = open_tab("/")
+  tab.click("Finish and slice")
+  tab.type("Slide the observation", "6")
+  expect conclusion_of(tab) == ["0.25 ≤ μ ≤ 8.25", "Two-sided, 90% CL"]
+  expect belt_cells(tab, ".sliced", 23.0, 49.0) == [(6, 1, 33)]
+  expect tab.texts(css("#belt .limit")) == ["0.25", "8.25"]
+  expect measure(tab, "#belt .span", "y1", 49.0).is_near(49.0 - 33.5, 0.001)
+  expect measure(tab, "#belt .span", "y2", 49.0).is_near(49.0 - 1.5, 0.001)
+  expect measure(tab, "#belt .observation line", "x1", 23.0).is_near(6.5, 0.001)
+}
+
+test "an interval at the grid's edge is incomplete until the grid is extended" {
+  tab = open_tab("/")
+  enter(tab, "Events observed", "10")
+  tab.click("Finish and slice")
+  expect conclusion_of(tab) == ["2.75 to at least 12.00", "Incomplete, 90% CL"]
+  expect tab.texts(css("#belt .limit")) == ["2.75", "12.00 ↑ incomplete"]
+  tab.click("Extend the grid")
+  expect conclusion_of(tab) == ["2.75 ≤ μ ≤ 13.50", "Two-sided, 90% CL"]
+  expect tab.value("Signals up to") == "15"
+}
+
+test "a count that misses the belt is incomplete too" {
+  tab = open_tab("/")
+  enter(tab, "Events observed", "10")
+  enter(tab, "Signals up to", "2")
+  tab.click("Slice the belt")
+  expect conclusion_of(tab) == ["No interval yet", "Incomplete, 90% CL"]
+  tab.click("Extend the grid")
+  expect conclusion_of(tab) == ["2.75 ≤ μ ≤ 13.50", "Two-sided, 90% CL"]
+}
+
+test "a gap is drawn, spanned and explained, and a grid that ends in it is incomplete" {
+  tab = open_tab("/")
+  enter(tab, "Expected background", "2,5")
+  enter(tab, "Events observed", "0")
+  enter(tab, "Signals up to", "1")
+  tab.type("In steps of", "0.05")
+  tab.click("Slice the belt")
+  expect conclusion_of(tab) == ["0.00 to at least 0.80", "Incomplete, 90% CL"]
+  expect tab.has_text(css("#result"), "The grid ends in a gap")
+
+  tab.click("Extend the grid")
+  expect conclusion_of(tab) == ["0.00 ≤ μ ≤ 1.15", "Upper limit, 90% CL"]
+  expect tab.has_text(css("#result"), "It spans a gap of 5 rows")
+  expect belt_cells(tab, ".sliced", 11.0, 61.0) == [(0, 0, 16), (0, 22, 23)]
+}
