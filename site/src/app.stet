@@ -1,11 +1,15 @@
+import widgets/shortcuts
 import widgets/toasts
 import ./belt_panel { BeltPanel }
 import ./controls { Controls }
 import ./row_panel { RowPanel }
 import ./setup_panel { SetupPanel }
+import ./bench
 
 view Page() {
-  <main>
+  var keys = shortcuts.Listener()
+
+  <main on.keydown={if @keys.press(event, controls.commands) is some(move) { bench.make(move) }}>
     <header class="masthead">
       <h1>"Building a Confidence Belt"</h1>
       <p class="muted">"How a handful of events becomes a limit, the Feldman–Cousins way."</p>

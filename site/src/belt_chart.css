@@ -1,4 +1,5 @@
 .plot { flex: 1; min-height: 16rem; margin-top: 1.3rem }
+#belt { cursor: ns-resize }
 
 .stacked { fill: var(--accepted); opacity: 0.7 }
 .rule { stroke: var(--card); stroke-width: 0.8 }

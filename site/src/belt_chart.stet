@@ -11,10 +11,24 @@ live counts = Bands { last: max(@highest_count, bench.observed) + 1 }
 live rows = Bands { last: bench.work.belt.grid.last_row() }
 
 pub view BeltChart() {
+  var is_dragging = false
+
   <figure>
-    <figcaption class="axis-title"><strong>"Trial signal μ"</strong>", in events"</figcaption>
+    <figcaption class="axis-title">
+      <strong>"Trial signal μ"</strong>", in events. Click or drag to open any row."
+    </figcaption>
     <div class="plot">
-      <svg id="belt" role="img" aria-label="The belt: the counts that each trial signal accepts">
+      // A finger that drags is scrolling the page, so it picks a row only by a tap.
+      <svg
+        id="belt"
+        role="img"
+        aria-label="The belt: the counts that each trial signal accepts"
+        on.click={open_row_under(event)}
+        on.pointerdown={@is_dragging = event.button == 0 and not event.touch}
+        on.pointermove={if @is_dragging { open_row_under(event) }}
+        on.pointerup={@is_dragging = false}
+        on.pointercancel={@is_dragging = false}
+      >
         <SignalTicks/>
         <CountTicks counts={@counts}/>
         <StackedRows/>
@@ -25,6 +39,10 @@ pub view BeltChart() {
     </div>
     <p class="axis-title across"><strong>"Count n"</strong></p>
   </figure>
+}
+
+fn open_row_under(pointer: PointerEvent) {
+  bench.show_row(@rows.flipped(@rows.at(pointer.y / pointer.height)))
 }
 
 view SignalTicks() {

@@ -4,10 +4,18 @@ import ./construction { Construction }
 import ./interval
 import ./setup { Background, Confidence, Grid, Observed }
 
-pub type Move = start_over | previous_row | previous_count | next_count | next_row | slice
+pub type Move =
+  | start_over
+  | previous_row
+  | previous_count
+  | next_count
+  | next_row
+  | slice
+  | play_or_pause
 
 pub var work = opening()
 pub var observed: Observed = 4
+pub var is_playing = false
 
 pub live found = interval.slice(@work.belt, @observed)
 pub live verdict = interval.judge(@work.belt, @observed)
@@ -27,10 +35,13 @@ pub fn can(move: Move) -> Bool {
     :previous_count => not @work.is_at_start()
     :next_count | :next_row => not @work.is_at_end()
     :slice => not @work.is_sliced
+    :play_or_pause => true
   }
 }
 
+// Any move of the student's own takes over from the playback.
 pub fn make(move: Move) {
+  @is_playing = move == :play_or_pause and not @is_playing
   match move {
     :start_over => @work.start_over()
     :previous_row => @work.previous_row()
@@ -38,7 +49,34 @@ pub fn make(move: Move) {
     :next_count => @work.next_count()
     :next_row => @work.next_row()
     :slice => @work.slice()
+    :play_or_pause => if @is_playing and @work.is_belt_finished() { @work.start_over() }
   }
+}
+
+pub fn show_row(at: Size) {
+  @is_playing = false
+  @work.show_row(at)
+}
+
+// Playback gathers speed. A few rows go count by count, and the rest take a few seconds in all.
+task play {
+  run while @is_playing
+
+  for pause in [550ms, 200ms, 70ms] {
+    while not @work.is_belt_finished() {
+      @work.next_count()
+      await sleep(pause)
+      if @work.is_row_finished() { break }
+    }
+  }
+
+  while not @work.is_belt_finished() {
+    last = @work.belt.grid.last_row()
+    @work.show_row(min(@work.at + last.ceil_div(60), last))
+    await sleep(90ms)
+  }
+
+  make(:slice)
 }
 
 pub fn set_observed(count: Observed) { @observed = count }

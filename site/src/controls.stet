@@ -1,6 +1,16 @@
-// The buttons that step through the construction.
+// The buttons and keys that step through the construction.
 import icons { Icon }
+import widgets/shortcuts { Command }
 import ./bench { Move }
+
+pub const commands: List<Command<Move>> = [
+  Command { id: :next_count, label: "Next count", keys: "right" },
+  Command { id: :previous_count, label: "Previous count", keys: "left" },
+  Command { id: :next_row, label: "Finish the row, or the next", keys: "shift+up" },
+  Command { id: :previous_row, label: "Previous row", keys: "shift+down" },
+  Command { id: :play_or_pause, label: "Play or pause", keys: "p" },
+  Command { id: :slice, label: "Finish and slice", keys: "s" },
+]
 
 pub view Controls() {
   <div class="controls" role="group" aria-label="Steps">
@@ -18,6 +28,20 @@ pub view Controls() {
         class="steady"
       />
     </div>
+    <MoveButton
+      move={:play_or_pause}
+      label={
+        if bench.is_playing {
+          "Pause"
+        } else if bench.work.is_belt_finished() {
+          "Replay"
+        } else {
+          "Play"
+        }
+      }
+      icon={if bench.is_playing { icons.pause } else { icons.play }}
+      class="steady"
+    />
   </div>
 }
 

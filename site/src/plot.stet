@@ -11,6 +11,11 @@ pub fn Bands.length(self, bands: F64) -> F64 { percent(bands / F64(@size())) }
 pub fn Bands.start(self, band: Int, inset: F64 = 0.0) -> F64 { @length(F64(band - @first) + inset) }
 pub fn Bands.middle(self, band: Int) -> F64 { @start(band, inset: 0.5) }
 
+// The band that's a `fraction` of the way along, or the nearest one if that's past an end.
+pub fn Bands.at(self, fraction: F64) -> Int {
+  @first + (fraction * F64(@size())).floor().to_int_clamped(0, @size() - 1)
+}
+
 // For an axis that runs upward, the band that's as far from the top as `band` is from the bottom.
 pub fn Bands.flipped(self, band: Int) -> Int { @first + @last - band }
 

@@ -28,6 +28,7 @@ view BackgroundField() {
       max={setup.max_background}
       step="0.1"
       value={bench.work.belt.background}
+      on.keydown={keep_arrows(event)}
       on.input={bench.set_background(value)}
     />
   </div>
@@ -48,6 +49,7 @@ view ObservedField() {
       min="0"
       max={setup.max_observed}
       value={bench.observed}
+      on.keydown={keep_arrows(event)}
       on.input={bench.set_observed(value)}
     />
   </div>
@@ -83,6 +85,11 @@ view GridFields() {
       for step in Step.all { <option value={step.name}>"{step.size}"</option> }
     </select>
   </label>
+}
+
+// A slider needs the arrow keys, which elsewhere step through the construction.
+fn keep_arrows(event: KeyEvent) {
+  if event.key.starts_with("Arrow") { event.stop_propagation() }
 }
 
 // It hands on whatever was typed, so that a mistake can be answered with what's wanted instead.

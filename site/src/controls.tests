@@ -1,0 +1,81 @@
+import test_tabs { BrowserTab, css, open_tab, wait }
+import ./reading { enter }
+
+with test_tabs
+
+// The open row's signal, and how many counts are in it.
+fn place(tab: BrowserTab) -> (Text, Int) {
+  title = tab.texts(css("#row-title"))[0]
+  (title.replace("Fill the row for μ = ", ""), tab.count(css(".meter span")))
+}
+
+test "the keys step, except in a field or on a slider" {
+  tab = open_tab("/")
+  tab.press("right")
+  expect place(tab) == ("5.00", 6)
+  tab.press("shift+up")
+  tab.press("left")
+  expect place(tab) == ("5.00", 9)
+  tab.press("shift+down")
+  expect place(tab) == ("4.75", 10)
+  tab.press("s")
+  expect tab.is_visible(css("#limits"))
+
+  tab.press_in("Expected background", "left")
+  tab.press_in("Slide the observation", "left")
+  expect place(tab) == ("4.75", 10)
+}
+
+test "playing builds the belt and slices it, and can be played again" {
+  tab = open_tab("/")
+  tab.click("Play")
+  wait(600ms)
+  expect place(tab) == ("5.00", 7)
+  wait(12s)
+  expect tab.texts(css("#limits")) == ["0.00 ≤ μ ≤ 5.50"]
+  tab.click("Replay")
+  expect place(tab) == ("0.00", 1) and not tab.is_visible(css("#limits"))
+}
+
+test "a pause or a step stops the playback" {
+  (button, admitted) = each(("Pause", 6), ("Previous count", 5))
+  tab = open_tab("/")
+  tab.press("p")
+  tab.click(button)
+  wait(5s)
+  expect place(tab) == ("5.00", admitted) and tab.is_visible("Play")
+}
+
+test "the grid can shrink under the playback" {
+  tab = open_tab("/")
+  tab.click("Play")
+  wait(each(1s, 7s))
+  enter(tab, "Signals up to", "2")
+  wait(5s)
+  expect tab.texts(css("#limits")) == ["0.00 to at least 2.00"]
+}
+
+test "dragging on the belt opens rows until the button is let go, even outside it" {
+  tab = open_tab("/")
+  row_height = tab.bounding_box(css("#belt")).height / 49.0
+  tab.point_at(css("#belt"), 50.0, 46.5 * row_height)
+  tab.pointer_down()
+  tab.pointer_up()
+  expect place(tab) == ("0.50", 7)
+
+  tab.pointer_down()
+  tab.point_at(css("#belt"), 50.0, 27.5 * row_height)
+  expect place(tab) == ("5.25", 10)
+  tab.point_at(css("#belt"), 50.0, -40.0)
+  tab.pointer_up()
+  tab.point_at(css("#belt"), 50.0, 100.0)
+  expect place(tab) == ("12.00", 13)
+}
+
+test "a finger that scrolls over the belt leaves it alone" {
+  tab = open_tab("/")
+  tab.finger_down(css("#belt"), 50.0, 100.0)
+  tab.finger_move(css("#belt"), 50.0, 20.0)
+  tab.cancel_touch()
+  expect place(tab) == ("5.00", 5)
+}
