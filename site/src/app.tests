@@ -33,3 +33,19 @@ test "the belt's labels are at the middles of their rows and columns" {
   expect tab.attribute(css("#belt .value-tick text", text: "4"), "y") == "66.327%"
   expect tab.attribute(css("#belt .count-tick", text: "10"), "x") == "45.652%"
 }
+
+test "the largest experiment works on the finest grid" {
+  set_time_limit(120s)
+  tab = open_tab("/")
+  tab.type("Slide the background", "20")
+  tab.type("Slide the observation", "30")
+  tab.click("99%")
+  reading.enter(tab, "Signals up to", "50")
+  tab.click("Finish and slice")
+  expect tab.texts(css("#stacked")) == ["201 of 201 rows"]
+  tab.click("Refine to 0.01")
+  expect tab.texts(css("#stacked")) == ["5001 of 5001 rows"]
+  expect tab.texts(css("#limits")) == ["0.00 ≤ μ ≤ 26.83"]
+  tab.click("Next row")
+  expect tab.texts(css("#row-title")) == ["Fill the row for μ = 5.01"]
+}
