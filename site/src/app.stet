@@ -2,6 +2,7 @@ import widgets/shortcuts
 import widgets/toasts
 import ./belt_panel { BeltPanel }
 import ./controls { Controls }
+import ./ranking_table { RankingTable }
 import ./row_panel { RowPanel }
 import ./setup_panel { SetupPanel }
 import ./bench
@@ -18,6 +19,9 @@ view Page() {
     <div class="pair">
       <RowPanel/>
       <BeltPanel/>
+    </div>
+    <div class="pair">
+      <RankingTable/>
     </div>
     <Controls/>
     <toasts.ToastList/>

@@ -1,0 +1,20 @@
+import test_tabs { css, open_tab }
+
+with test_tabs
+
+test "the table shows the arithmetic, and which counts are in" {
+  tab = open_tab("/")
+  expect tab.texts(css("#ranking tr:has(.newest) td"))
+    == ["5", "6", "12.21%", "3.00", "16.06%", "0.760", "62.46%"]
+  expect tab.texts(css("#ranking .admitted")) == ["13.95%", "26.36%", "40.32%", "50.25%", "62.46%"]
+  expect tab.count(css("#ranking td", text: "waiting")) == 8
+  tab.click("Finish row")
+  expect tab.count(css("#ranking td", text: "left out")) == 3
+}
+
+test "sorting the table doesn't change the order in which counts enter" {
+  tab = open_tab("/")
+  tab.click(css("#ranking th button", text: "Chance"))
+  tab.click("Next count")
+  expect tab.texts(css("#ranking tr:has(.newest) strong")) == ["11", "69.68%"]
+}
