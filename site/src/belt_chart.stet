@@ -21,8 +21,15 @@ pub view BeltChart() {
       // A finger that drags is scrolling the page, so it picks a row only by a tap.
       <svg
         id="belt"
-        role="img"
-        aria-label="The belt: the counts that each trial signal accepts"
+        role="slider"
+        tabindex="0"
+        aria-label="The belt’s open row"
+        aria-orientation="vertical"
+        aria-valuemin="0"
+        aria-valuemax={bench.work.belt.grid.top}
+        aria-valuenow="{bench.work.row().signal}"
+        on.keydown.up.prevent={bench.make(:next_row)}
+        on.keydown.down.prevent={bench.make(:previous_row)}
         on.click={open_row_under(event)}
         on.pointerdown={@is_dragging = event.button == 0 and not event.touch}
         on.pointermove={if @is_dragging { open_row_under(event) }}

@@ -26,6 +26,15 @@ test "the keys step, except in a field or on a slider" {
   expect place(tab) == ("4.75", 10)
 }
 
+test "with the focus on the belt, the plain arrows move one row" {
+  tab = open_tab("/")
+  tab.press_in(css("#belt"), "down")
+  expect place(tab) == ("4.75", 10)
+  tab.press("up")
+  tab.press("shift+up")
+  expect place(tab) == ("5.25", 10)
+}
+
 test "playing builds the belt and slices it, and can be played again" {
   tab = open_tab("/")
   tab.click("Play")
