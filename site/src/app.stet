@@ -5,6 +5,7 @@ import ./controls { Controls }
 import ./ranking_table { RankingTable }
 import ./row_panel { RowPanel }
 import ./setup_panel { SetupPanel }
+import ./trials_panel { TrialsPanel }
 import ./bench
 
 view Page() {
@@ -22,6 +23,7 @@ view Page() {
     </div>
     <div class="pair">
       <RankingTable/>
+      <TrialsPanel/>
     </div>
     <Controls/>
     <toasts.ToastList/>

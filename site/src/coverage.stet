@@ -1,0 +1,60 @@
+// What the belt promises: how often a repeated experiment's interval contains the true signal.
+import random
+import ./belt { Belt }
+import ./interval { Interval }
+import ./row { Row, total }
+
+// Whether an experiment that sees `count` gets an interval that contains the signal of row `truth`.
+pub fn covers(belt: Belt, truth: Size, count: Int) -> Bool {
+  require truth < belt.rows.size
+  claim if belt.rows[truth].contains(count) { result }
+
+  interval.slice(belt, count) is some(found) and found.has(truth)
+}
+
+// The probability of that, if the signal of row `truth` is the true one.
+pub fn coverage(belt: Belt, truth: Size) -> Int {
+  require truth < belt.rows.size
+
+  // Whichever tested signal is true, intervals contain it at least as often as they say.
+  claim result >= belt.confidence.target
+
+  row = belt.rows[truth]
+  var covered = 0
+  for place, candidate in row.ranked {
+    invariant covered >= total(row.ranked[..min(place, row.size)])
+
+    if covers(belt, truth, candidate.count) { covered += candidate.probability }
+  }
+
+  covered
+}
+
+pub data Trial { count: Int, found: Interval?, is_covered: Bool }
+
+// Simulates experiments whose true signal is that of row `truth`.
+pub fn trials(belt: Belt, truth: Size, how_many: Size, seed: Int) -> List<Trial> {
+  row = belt.rows[truth]
+  var dice = random.new(seed), outcomes = List<Trial>()
+  for _ in 0..how_many {
+    count = count_at(row, dice.below(row.held_after(row.ranked.size)))
+    outcomes.push(Trial {
+      count,
+      found: interval.slice(belt, count),
+      is_covered: covers(belt, truth, count),
+    })
+  }
+
+  outcomes
+}
+
+// With the counts' probabilities laid end to end, this is the count that `point` falls on.
+fn count_at(row: Row, point: Int) -> Int {
+  var passed = 0
+  for candidate in row.ranked {
+    passed += candidate.probability
+    if point < passed { return candidate.count }
+  }
+
+  panic("the point is past the last count")
+}
