@@ -46,9 +46,17 @@ fn lines_of(row: Row, background: F64) -> List<Line> {
 }
 
 pub view RankingTable() {
+  // One page holds the widest row, and unlike an unpaged list, it fits its columns to their text.
+  var query = data_table.Query { page_size: 100 }
   live lines = lines_of(bench.work.row(), bench.work.belt.background)
-  live table =
-    data_table.table(@lines, line => "{line.count}", columns, default_sort: "rank", is_paged: false)
+  live table = data_table.table(
+    @lines,
+    line => "{line.count}",
+    columns,
+    @query,
+    default_sort: "rank",
+    on.query: @query = value,
+  )
 
   <section id="ranking" class="panel">
     <h2>"The ranking for μ = {bench.work.row().signal}, in numbers"</h2>

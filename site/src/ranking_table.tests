@@ -15,6 +15,14 @@ test "the table shows the arithmetic, and which counts are in" {
 test "sorting the table doesn't change the order in which counts enter" {
   tab = open_tab("/")
   tab.click(css("#ranking th button", text: "Chance"))
+  expect tab.texts(css("#ranking td:nth-child(2)"))[..3] == ["15", "14", "3"]
   tab.click("Next count")
   expect tab.texts(css("#ranking tr:has(.newest) strong")) == ["11", "69.68%"]
+}
+
+test "every column is in view on a laptop" {
+  tab = open_tab("/")
+  tab.resize(1280, 800)
+  (panel, cell) = (tab.bounding_box(css("#ranking")), tab.bounding_box(css("#ranking .newest")))
+  expect cell.x + cell.width <= panel.x + panel.width
 }
