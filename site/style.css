@@ -14,13 +14,17 @@
 
 html, body { background: var(--paper) }
 
-main { display: grid; gap: 1rem; max-width: 86rem; margin-inline: auto; padding: 1.25rem 1.5rem 3rem }
-main > *, .pair > * { min-width: 0 }
+main, #bench { display: grid; grid-template-columns: minmax(0, 1fr); gap: 1rem }
+main { max-width: 86rem; margin-inline: auto; padding: 1.25rem 1.5rem 3rem }
+.pair > * { min-width: 0 }
 h1 { font-size: 2rem; line-height: 1.1 }
 h2 { font-family: var(--font-heading); font-size: 1.35rem }
 
 .masthead { display: flex; flex-wrap: wrap; align-items: baseline; gap: 0.25rem 1.25rem }
 .pair { display: grid; grid-template-columns: 1fr 1fr; gap: 1rem }
+
+/* The row and the belt fill the first screen, down to the controls. */
+.pair:first-of-type { min-height: min(100dvh - 16rem, 48rem) }
 
 .panel {
   display: flex;

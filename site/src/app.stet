@@ -2,6 +2,7 @@ import widgets/shortcuts
 import widgets/toasts
 import ./belt_panel { BeltPanel }
 import ./controls { Controls }
+import ./lessons { Lessons, Notes }
 import ./ranking_table { RankingTable }
 import ./row_panel { RowPanel }
 import ./setup_panel { SetupPanel }
@@ -16,16 +17,20 @@ view Page() {
       <h1>"Building a Confidence Belt"</h1>
       <p class="muted">"How a handful of events becomes a limit, the Feldman–Cousins way."</p>
     </header>
-    <SetupPanel/>
-    <div class="pair">
-      <RowPanel/>
-      <BeltPanel/>
+    <div id="bench">
+      <SetupPanel/>
+      <div class="pair">
+        <RowPanel/>
+        <BeltPanel/>
+      </div>
+      <div class="pair">
+        <RankingTable/>
+        <TrialsPanel/>
+      </div>
+      <Controls/>
     </div>
-    <div class="pair">
-      <RankingTable/>
-      <TrialsPanel/>
-    </div>
-    <Controls/>
+    <Lessons/>
+    <Notes/>
     <toasts.ToastList/>
   </main>
 }

@@ -2,7 +2,8 @@
 import ./belt { Belt }
 import ./construction { Construction }
 import ./interval
-import ./setup { Background, Confidence, Grid, Observed }
+import ./row { Signal }
+import ./setup { Background, Confidence, Experiment, Grid, Observed }
 
 pub type Move =
   | start_over
@@ -76,6 +77,14 @@ task play {
     await sleep(90ms)
   }
 
+  make(:slice)
+}
+
+// Shows an experiment's sliced belt, with the row for `signal` open.
+pub fn show_finished(experiment: Experiment, signal: Signal) {
+  @observed = experiment.observed
+  rebuild(experiment.background, experiment.confidence, experiment.grid)
+  show_row(experiment.grid.row_at_or_below(signal))
   make(:slice)
 }
 

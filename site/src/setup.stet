@@ -40,3 +40,10 @@ pub fn Grid.signal(self, row: Size) -> Signal { @step.size * row }
 pub fn Grid.row_at_or_below(self, signal: Signal) -> Size {
   (signal.units / @step.size.units).clamp(0, @last_row())
 }
+
+pub data Experiment {
+  background: Background = 3.0,
+  observed: Observed = 4,
+  confidence: Confidence = :cl90,
+  grid: Grid = Grid { top: 12, step: :quarter },
+}
