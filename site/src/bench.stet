@@ -1,4 +1,5 @@
 // The page's state: the experiment, and how far its belt has been built.
+import ./address
 import ./belt { Belt }
 import ./construction { Construction }
 import ./interval
@@ -14,19 +15,35 @@ pub type Move =
   | slice
   | play_or_pause
 
-pub var work = opening()
-pub var observed: Observed = 4
+pub var work = opening(address.read_experiment())
+pub var observed: Observed = address.read_experiment().observed
 pub var is_playing = false
+
+live experiment = Experiment {
+  background: @work.belt.background,
+  observed: @observed,
+  confidence: @work.belt.confidence,
+  grid: @work.belt.grid,
+}
 
 pub live found = interval.slice(@work.belt, @observed)
 pub live verdict = interval.judge(@work.belt, @observed)
 
 // The page opens partway through a row, partway up the belt, where there's the most to see.
-fn opening() -> Construction {
-  var begun = Construction(Belt(3.0, :cl90, Grid { top: 12, step: :quarter }))
-  begun.show_row(19)
-  for _ in 0..6 { begun.next_count() }
+fn opening(experiment: Experiment) -> Construction {
+  var begun = Construction(Belt(experiment.background, experiment.confidence, experiment.grid))
+  begun.show_row(experiment.grid.last_row() * 2 / 5)
+  begun.next_count()
+  for _ in 0..begun.row().size / 2 { begun.next_count() }
   begun
+}
+
+// It waits for a slider to settle, since browsers limit how often an address may change.
+task keep_address {
+  restart on @experiment
+
+  await sleep(300ms)
+  address.write_experiment(@experiment)
 }
 
 pub fn can(move: Move) -> Bool {

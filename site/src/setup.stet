@@ -47,3 +47,11 @@ pub data Experiment {
   confidence: Confidence = :cl90,
   grid: Grid = Grid { top: 12, step: :quarter },
 }
+
+// Some keypads have only a decimal comma.
+pub fn read_background(text: Str) -> Background? {
+  Background.of(try text.replace(",", ".").to_float())
+}
+
+pub fn read_observed(text: Str) -> Observed? { Observed.of(try text.to_int()) }
+pub fn read_top(text: Str) -> Top? { Top.of(try text.to_int()) }

@@ -1,7 +1,7 @@
 // The experiment's numbers, and the grid of signals to test.
 import widgets/toasts
 import ./bench
-import ./setup { Background, Confidence, Grid, Observed, Step, Top }
+import ./setup { Confidence, Grid, Step }
 
 pub view SetupPanel() {
   <section class="panel setup" aria-label="The experiment">
@@ -98,9 +98,7 @@ view NumberField(text: Text, on.enter: Text, ...input) {
 }
 
 fn enter_background(text: Str) {
-  // Some keypads have only a decimal comma.
-  if text.replace(",", ".").to_float() is some(number)
-      and Background.of(number) is some(background) {
+  if setup.read_background(text) is some(background) {
     bench.set_background(background)
   } else {
     refuse("Enter a number from 0 to {setup.max_background} for the background.")
@@ -108,7 +106,7 @@ fn enter_background(text: Str) {
 }
 
 fn enter_observed(text: Str) {
-  if text.to_int() is some(number) and Observed.of(number) is some(observed) {
+  if setup.read_observed(text) is some(observed) {
     bench.set_observed(observed)
   } else {
     refuse("Enter a whole number from 0 to {setup.max_observed} for the events observed.")
@@ -116,7 +114,7 @@ fn enter_observed(text: Str) {
 }
 
 fn enter_top(text: Str) {
-  if text.to_int() is some(number) and Top.of(number) is some(top) {
+  if setup.read_top(text) is some(top) {
     bench.set_grid(Grid { ..bench.work.belt.grid, top })
   } else {
     refuse("Enter a whole number from 1 to {setup.max_top} for the highest signal.")

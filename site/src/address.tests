@@ -1,0 +1,29 @@
+import test_tabs { css, open_tab, wait }
+import ./reading { enter }
+
+with test_tabs
+
+test "the experiment outlasts a reload" {
+  tab = open_tab("/")
+  enter(tab, "Expected background", "0.5")
+  enter(tab, "Events observed", "2")
+  enter(tab, "Signals up to", "8")
+  tab.type("In steps of", "0.10")
+  tab.click("95%")
+  wait(1s)
+  tab.reload()
+  fields = ["Expected background", "Events observed", "Signals up to", "In steps of"]
+  expect fields.map(field => tab.value(field)) == ["0.5", "2", "8", "tenth"]
+  expect tab.is_visible("needs 95%")
+}
+
+test "the parts of an address that make no sense are ignored" {
+  tab = open_tab("/?background=-4&observed=6&confidence=sure&top=9999&step=0")
+  tab.click("Finish and slice")
+  expect tab.texts(css("#limits, #stacked")) == ["49 of 49 rows", "0.25 ≤ μ ≤ 8.25"]
+}
+
+test "the smallest belt opens partly built too" {
+  tab = open_tab("/?background=0&confidence=cl68&top=1&step=whole")
+  expect tab.is_visible("Finish and slice")
+}
