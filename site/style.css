@@ -2,7 +2,7 @@
 
 @palette { color: #0f766e }
 
-/* Each color means one thing in every chart. */
+/* The charts share their colors. */
 :root {
   --accepted: light-dark(#1b9a8c, #2bb5a4);
   --newest: light-dark(#e08a00, #fbbf24);
@@ -17,14 +17,14 @@ html, body { background: var(--paper) }
 main, #bench { display: grid; grid-template-columns: minmax(0, 1fr); gap: 1rem }
 main { max-width: 86rem; margin-inline: auto; padding: 1.25rem 1.5rem 3rem }
 .pair > * { min-width: 0 }
-h1 { font-size: 2rem; line-height: 1.1 }
+h1 { margin: 0; font-size: 2rem; line-height: 1.1 }
 h2 { font-family: var(--font-heading); font-size: 1.35rem }
 
 .masthead { display: flex; flex-wrap: wrap; align-items: baseline; gap: 0.25rem 1.25rem }
 .pair { display: grid; grid-template-columns: 1fr 1fr; gap: 1rem }
 
 /* The row and the belt fill the first screen, down to the controls. */
-.pair:first-of-type { min-height: min(100dvh - 16rem, 48rem) }
+.pair:first-of-type { min-height: min(100dvh - 15.5rem, 48rem) }
 
 .panel {
   display: flex;
@@ -38,7 +38,7 @@ h2 { font-family: var(--font-heading); font-size: 1.35rem }
 
 .panel > header { display: flex; flex-wrap: wrap; align-items: baseline; justify-content: space-between; gap: 0.25rem 1rem }
 
-.panel p { margin: 0 }
+.panel :is(p, h2) { margin: 0 }
 .panel figure { display: flex; flex: 1; flex-direction: column; margin: 0 }
 
 .callout {
@@ -73,6 +73,12 @@ h2 { font-family: var(--font-heading); font-size: 1.35rem }
 .axis-title { font-size: 0.8rem; color: var(--muted-foreground) }
 .axis-title strong { color: var(--foreground) }
 .axis-title.across { text-align: center }
+
+@media (max-height: 48rem) {
+  main { padding-top: 0.6rem }
+  main, #bench, .pair { gap: 0.6rem }
+  .panel { gap: 0.35rem; padding-block: 0.7rem }
+}
 
 @media (max-width: 60rem) {
   main { padding-inline: 0.6rem }

@@ -15,7 +15,10 @@ view Page() {
   <main on.keydown={if @keys.press(event, controls.commands) is some(move) { bench.make(move) }}>
     <header class="masthead">
       <h1>"Building a Confidence Belt"</h1>
-      <p class="muted">"How a handful of events becomes a limit, the Feldman–Cousins way."</p>
+      <p class="muted">
+        "Your detector counted a handful of events. How strong could a dark matter signal μ be? "
+        "Find out the Feldman–Cousins way."
+      </p>
     </header>
     <div id="bench">
       <SetupPanel/>
@@ -23,11 +26,11 @@ view Page() {
         <RowPanel/>
         <BeltPanel/>
       </div>
+      <Controls/>
       <div class="pair">
         <RankingTable/>
         <TrialsPanel/>
       </div>
-      <Controls/>
     </div>
     <Lessons/>
     <Notes/>

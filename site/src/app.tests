@@ -49,3 +49,18 @@ test "the largest experiment works on the finest grid" {
   tab.click("Next row")
   expect tab.texts(css("#row-title")) == ["Fill the row for μ = 5.01"]
 }
+
+test "the page fits a phone" {
+  tab = open_tab("/")
+  tab.resize(360, 740)
+  tab.press("s")
+  expect tab.is_visible(css("#limits")) and not tab.overflows_horizontally(css("html"))
+}
+
+test "no run of clicks, keys and entries breaks the page" {
+  set_time_limit(120s)
+  tab = open_tab(
+    each("/", "/?background=0&observed=0&top=1&step=whole", "/?background=20&observed=30")
+  )
+  tab.run_random_steps(80)
+}

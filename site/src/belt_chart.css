@@ -1,11 +1,12 @@
-.plot { flex: 1; min-height: 16rem; margin-top: 1.3rem }
+.plot { flex: 1; min-height: 15rem; margin-top: 1.3rem }
 #belt { cursor: ns-resize }
 
 .stacked { fill: var(--accepted); opacity: 0.7 }
 .rule { stroke: var(--card); stroke-width: 0.8 }
 .open-band { fill: var(--card); stroke: var(--foreground); stroke-opacity: 0.55 }
-.open-row { fill: var(--accepted) }
-.newest { fill: var(--newest) }
+.open-row { color: var(--accepted); fill: currentColor }
+.open-row.thin { stroke: currentColor; stroke-width: 3 }
+.newest { color: var(--newest) }
 
 .observation line { stroke: var(--observed); stroke-width: 1.5; stroke-dasharray: 4 4 }
 .plot .observation text { fill: var(--observed); font-weight: 600 }

@@ -88,7 +88,7 @@ view OpenRow() {
     y="{@rows.start(@rows.flipped(at))}%"
     height="{@rows.length(1.0)}%"
   />
-  <g class="open-row">
+  <g class="open-row" class.thin={@rows.size() > most_ruled_rows}>
     for place, candidate in bench.work.entered() {
       <g class.newest={place == bench.work.admitted - 1}>
         <Cells count={candidate.count} first={at} last={at}/>
@@ -124,10 +124,13 @@ view SlicedColumn(span: Interval) {
       }
     </g>
     <line class="span" x1="-3" x2="-3" y1="{top}%" y2="{bottom}%"/>
-    <text class="limit" x="5" y="{bottom}%" dy="-4">
-      "{bench.work.belt.rows[span.first].signal}"
-    </text>
-    <text class="limit" x="5" y="{top}%" dy={if span.touches_edge { 14 } else { -5 }}>
+    if span.first > 0 {
+      <text class="limit" x="5" y="{bottom}%" dy="-4">
+        "{bench.work.belt.rows[span.first].signal}"
+      </text>
+    }
+    // The label goes under the limit if there's no room over it.
+    <text class="limit" x="5" y="{top}%" dy={if top < 6.0 { 14 } else { -5 }}>
       "{bench.work.belt.rows[span.last].signal}"
       if not bench.verdict.is_complete { " ↑ incomplete" }
     </text>

@@ -18,8 +18,7 @@ pub fn limits(belt: Belt, found: Interval?, verdict: Verdict) -> Text {
 pub fn explain(verdict: Verdict, observed: Int) -> Text {
   seen = observed.with_noun("event", "events")
   match verdict {
-    :upper_limit =>
-      "Background alone can explain {seen}, so the interval runs down to no signal at all."
+    :upper_limit => "Background alone can explain {seen}, so the interval reaches zero."
     :two_sided => "Background alone doesn’t accept {seen}, so zero is left out. A discovery takes a stricter test."
     :cut_off => "The top row still accepts {seen}. That’s the edge of the grid, and not a limit."
     :resumes => "The grid ends in a gap: a row above its top would accept {seen} again."

@@ -1,7 +1,7 @@
 /* The steps stay in reach while any chart is in view. */
 .controls {
   position: sticky;
-  bottom: 0.6rem;
+  inset-block: 0.5rem;
   z-index: 5;
   display: flex;
   justify-self: center;

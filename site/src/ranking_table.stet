@@ -60,9 +60,7 @@ pub view RankingTable() {
 
   <section id="ranking" class="panel">
     <h2>"The ranking for μ = {bench.work.row().signal}, in numbers"</h2>
-    <p class="muted">
-      "Sort by chance to see where the likeliest counts aren’t the first to enter."
-    </p>
+    <p class="muted">"Counts enter in order of R. Sort by chance to see how that order differs."</p>
     <data_table.Table table={@table} label="Ranked counts" cards={false} cell={Cell} class="lines"/>
   </section>
 }

@@ -1,4 +1,4 @@
-.plot { flex: 1; min-height: 5.5rem }
+.plot { flex: 1; min-height: 4.75rem }
 .plot.ranked { margin-top: 1.4rem }
 
 .marks { color: var(--waiting); fill: currentColor; transition: color 0.15s }
@@ -9,6 +9,7 @@
 .stem { stroke: currentColor; stroke-width: 2 }
 .waterline { stroke: var(--newest); stroke-dasharray: 4 3 }
 
+.rank { stroke: var(--card); stroke-width: 3; paint-order: stroke }
 .plot .admitted .rank { fill: var(--foreground); font-weight: 600 }
 .plot.crowded .rank { font-size: 9.5px }
 .packed .marks:not(.newest) .rank { display: none }

@@ -26,7 +26,7 @@ pub view RowPanel() {
     </figure>
     <figure>
       <figcaption class="axis-title">
-        <strong>"Likelihood ratio R"</strong>" = solid ÷ outline. The highest R has rank 1."
+        <strong>"Likelihood ratio R"</strong>" = solid ÷ outline, ranked from the top."
       </figcaption>
       <RatioChart/>
     </figure>

@@ -8,7 +8,7 @@ pub view SetupPanel() {
     <BackgroundField/>
     <ObservedField/>
     <ConfidenceChoice/>
-    <GridFields/>
+    <div class="grid-fields"><GridFields/></div>
   </section>
 }
 
@@ -35,7 +35,7 @@ view BackgroundField() {
 }
 
 view ObservedField() {
-  <div class="with-slider observed">
+  <div class="with-slider">
     <label for="observed">"Events observed"</label>
     <NumberField
       inputmode="numeric"
