@@ -61,3 +61,13 @@ test "a taller grid never changes a complete interval" (
     if judge(short, observed).is_complete { expect slice(short, observed) == slice(tall, observed) }
   }
 }
+
+test "extending the grid once is enough" (
+  tenths: u8,
+  observed: setup.Observed,
+  confidence: Confidence,
+) {
+  background = F64(tenths % 201) / 10.0
+  short = Belt(background, confidence, Grid { top: 1, step: :half })
+  expect judge(Belt(background, confidence, grid_with_room(short, observed)), observed).is_complete
+}

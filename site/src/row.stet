@@ -60,6 +60,8 @@ pub fn Row.accepted(self) -> [Candidate] { @ranked[..@size] }
 pub fn Row.contenders(self) -> [Candidate] { @ranked[..min(@size + 3, @ranked.size)] }
 
 pub fn Row.contains(self, count: Int) -> Bool {
+  claim result == (any place in 0..@size { @ranked[place].count == count })
+
   @accepted().any(candidate => candidate.count == count)
 }
 
