@@ -11,9 +11,11 @@ pub type Belt {
   claim @rows.size == @grid.last_row() + 1
   claim every at in 0..@rows.size { @rows[at].signal.units == at * @grid.step.size.units }
   claim every row in @rows { row.target == @confidence.target }
+  claim every row in @rows { identical(row.background, @background) }
 
 pub fn Belt.new(background: Background, confidence: Confidence, grid: Grid) -> Belt {
   claim result.confidence == confidence and result.grid == grid
+  claim identical(result.background, background)
 
   rows =
     List.filled_by(grid.last_row() + 1, at => Row(grid.signal(at), background, confidence.target))

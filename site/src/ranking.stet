@@ -14,10 +14,26 @@ pub spec fn is_in_rank_order(candidates: [Candidate]) -> Bool {
   }
 }
 
+// Whether a count's probability and ratio are the ones that this signal and background give it.
+pub spec fn has_figures_for(candidate: Candidate, signal: F64, background: F64) -> Bool {
+  candidate.probability == poisson.probability(candidate.count, signal + background)
+    and candidate.ratio == poisson.likelihood_ratio(candidate.count, signal, background)
+}
+
+// Whether these are the counts from zero up, in any order, with none skipped or repeated.
+pub spec fn has_each_count_once(candidates: [Candidate]) -> Bool {
+  (every count in 0..candidates.size { candidates.any(candidate => candidate.count == count) })
+    and every later in 0..candidates.size {
+      every earlier in 0..later { candidates[earlier].count != candidates[later].count }
+    }
+}
+
 // Returns each count from zero to far out in the tail, best first.
 pub fn rank(signal: F64, background: F64) -> List<Candidate> {
   claim is_in_rank_order(result)
-  claim every count in 0..result.size { result.any(candidate => candidate.count == count) }
+  claim has_each_count_once(result)
+  claim result.size == counts_to_rank(signal + background)
+  claim every candidate in result { has_figures_for(candidate, signal, background) }
 
   mean = signal + background
   var candidates = List.filled_by(counts_to_rank(mean), count => Candidate {
@@ -32,6 +48,6 @@ pub fn rank(signal: F64, background: F64) -> List<Candidate> {
 
 // Counts go on forever, so the ranking stops where less than a millionth of the probability is
 // left.
-fn counts_to_rank(mean: F64) -> Size {
+pub fn counts_to_rank(mean: F64) -> Size {
   (mean + 5.0 * mean.sqrt() + 8.0).ceil().to_int(0, 10_000) else panic("the mean is out of range")
 }

@@ -1,6 +1,6 @@
 // One row of the belt: the counts that a trial signal accepts.
 import ./poisson { Probability }
-import ./ranking { Candidate, is_in_rank_order }
+import ./ranking { Candidate, has_each_count_once, has_figures_for, is_in_rank_order }
 
 // A number of events. It's a decimal so that every step of a grid is exact.
 pub type Signal = Decimal(2)
@@ -8,17 +8,27 @@ pub type Signal = Decimal(2)
 // The probability that a row is asked to hold.
 pub type Target = Probability where it > 0
 
-pub fn events(signal: Signal) -> F64 { F64(signal.units) / 100.0 }
+pub fn events(signal: Signal) -> F64 {
+  // The claims about a row's figures go through this, so it's pinned down by one of its own.
+  claim if 0 <= signal <= 10_000 { (result * 100.0 - F64(signal.units)).abs() <= 1e-6 }
+
+  F64(signal.units) / 100.0
+}
 
 // A finished row, which has admitted the first `size` of its ranked counts.
 pub type Row {
   pub readonly signal: Signal,
+  pub readonly background: F64,
   pub readonly target: Target,
   pub readonly ranked: List<Candidate>,
   pub readonly size: Size,
 }
   claim 1 <= @size <= @ranked.size
   claim is_in_rank_order(@ranked)
+  claim has_each_count_once(@ranked)
+  claim @ranked.size == ranking.counts_to_rank(events(@signal) + @background)
+  // Its probabilities and ratios are those of its own signal and background.
+  claim every candidate in @ranked { has_figures_for(candidate, events(@signal), @background) }
   // It holds at least the target, and wouldn't without its last count.
   claim total(@ranked[..@size]) >= @target
   claim total(@ranked[..@size - 1]) < @target
@@ -29,10 +39,11 @@ pub spec fn total(candidates: [Candidate]) -> Int {
 
 pub fn Row.new(signal: Signal, background: F64, target: Target) -> Row {
   claim result.signal == signal and result.target == target
+  claim identical(result.background, background)
 
   ranked = ranking.rank(events(signal), background)
   size = counts_needed(ranked, target) else panic("the ranked counts fall short of the target")
-  Row { signal, target, ranked, size }
+  Row { signal, background, target, ranked, size }
 }
 
 fn counts_needed(ranked: [Candidate], target: Target) -> Size? {
