@@ -45,6 +45,24 @@ pub table Verdict | is_complete: Bool {
   missed          | false
 }
 
+// Whether the row at `at` would contain the count, if the grid went that high.
+spec fn would_contain(belt: Belt, at: Size, count: Int) -> Bool {
+  Row(belt.grid.signal(at), belt.background, belt.confidence.target).contains(count)
+}
+
+// Whether the row at `at` is above the grid, and below the first that's out of the count's reach.
+spec fn is_in_reach_above(belt: Belt, at: Size, count: Int) -> Bool {
+  at >= belt.rows.size and every lower in belt.rows.size..=at {
+    not is_out_of_reach(belt, count, events(belt.grid.signal(lower)))
+  }
+}
+
+pub spec fn is_accepted_above(belt: Belt, count: Int) -> Bool {
+  any at: Size {
+    is_in_reach_above(belt, at, count) and would_contain(belt, at, count)
+  }
+}
+
 pub fn judge(belt: Belt, observed: Int) -> Verdict {
   // The place where the testing stopped is never passed off as a limit.
   claim if belt.rows[belt.rows.size - 1].contains(observed) { not result.is_complete }
@@ -54,6 +72,13 @@ pub fn judge(belt: Belt, observed: Int) -> Verdict {
   claim if result == :upper_limit { belt.rows[0].contains(observed) }
   claim (result == :cut_off) == belt.rows[belt.rows.size - 1].contains(observed)
 
+  // An interval that stops short of the top is complete, unless a higher row has the count again.
+  spec is_on_grid = any row in belt.rows { row.contains(observed) }
+  spec stops_short = is_on_grid and not belt.rows[belt.rows.size - 1].contains(observed)
+  claim result.is_complete == (stops_short and not is_accepted_above(belt, observed))
+  claim (result == :resumes) == (stops_short and is_accepted_above(belt, observed))
+  claim (result == :missed) == not is_on_grid
+
   found = slice(belt, observed) else return :missed
   if found.touches_edge { return :cut_off }
   if highest_signal_above(belt, observed) is not none { return :resumes }
@@ -62,20 +87,56 @@ pub fn judge(belt: Belt, observed: Int) -> Verdict {
 
 // A taller grid, whose top is clear of every row that has the count.
 pub fn grid_with_room(belt: Belt, observed: Int) -> Grid {
+  claim result.step == belt.grid.step
+  claim result.top > belt.grid.top or result.top == setup.max_top
+  claim result.top == setup.max_top or every at: Size {
+    if is_in_reach_above(belt, at, observed) and would_contain(belt, at, observed) {
+      belt.grid.signal(at).units < result.top * 100
+    }
+  }
+
   reach = highest_signal_above(belt, observed)?.to_int(:ceiling) else belt.grid.top
   Grid { ..belt.grid, top: min(reach + 1, setup.max_top) }
 }
 
 // Carries the grid on past its top, and returns the last signal there whose row has the count.
 fn highest_signal_above(belt: Belt, observed: Int) -> Signal? {
-  var highest: Signal? = none
-  var signal = belt.grid.signal(belt.rows.size)
-  while not is_out_of_reach(belt, observed, events(signal)) {
-    if Row(signal, belt.background, belt.confidence.target).contains(observed) { highest = signal }
-    signal += belt.grid.step.size
+  claim every at: Size {
+    if is_in_reach_above(belt, at, observed) and would_contain(belt, at, observed) {
+      result is some(signal) and belt.grid.signal(at) <= signal
+    }
   }
 
-  highest
+  claim if result is some(signal) {
+    any at: Size {
+      signal == belt.grid.signal(at)
+        and is_in_reach_above(belt, at, observed)
+        and would_contain(belt, at, observed)
+    }
+  }
+
+  var highest: Size? = none
+  var next: Size = belt.rows.size
+  while not is_out_of_reach(belt, observed, events(belt.grid.signal(next))) {
+    invariant next >= belt.rows.size
+    invariant every at in belt.rows.size..next {
+      not is_out_of_reach(belt, observed, events(belt.grid.signal(at)))
+    }
+
+    invariant every at in belt.rows.size..next {
+      if would_contain(belt, at, observed) { highest is some(found) and at <= found }
+    }
+
+    invariant if highest is some(found) {
+      belt.rows.size <= found < next and would_contain(belt, found, observed)
+    }
+
+    signal = belt.grid.signal(next)
+    if Row(signal, belt.background, belt.confidence.target).contains(observed) { highest = next }
+    next += 1
+  }
+
+  belt.grid.signal(try highest)
 }
 
 // By Chernoff's bound on each tail, the counts whose ratio is at most R have at most 2R of the
