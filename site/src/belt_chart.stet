@@ -1,5 +1,6 @@
 // The belt, with counts across and signals upward.
 import ./bench
+import ./conclusion
 import ./interval { Interval }
 import ./plot { Bands, CountTicks, ValueTick }
 
@@ -131,8 +132,7 @@ view SlicedColumn(span: Interval) {
     }
     // The label goes under the limit if there's no room over it.
     <text class="limit" x="5" y="{top}%" dy={if top < 6.0 { 14 } else { -5 }}>
-      "{bench.work.belt.rows[span.last].signal}"
-      if not bench.verdict.is_complete { " ↑ incomplete" }
+      {conclusion.upper_label(bench.work.belt, span, bench.verdict)}
     </text>
   </g>
 }

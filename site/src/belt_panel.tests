@@ -65,3 +65,24 @@ test "a gap is drawn, spanned and explained, and a grid that ends in it is incom
   expect tab.has_text(css("#result"), "It spans a gap of 5 rows")
   expect belt_cells(tab, ".sliced", 11.0, 61.0) == [(0, 0, 16), (0, 22, 23)]
 }
+
+test "the badge, the chart, the explanation and the offer all agree with each verdict" {
+  (query, chart, explanation, is_complete) = each(
+    ("observed=4", "5.50", "Background alone can explain 4 events", true),
+    ("observed=6", "8.25", "Background alone doesn’t accept 6 events", true),
+    ("observed=10", "12.00 ↑ incomplete", "The top row still accepts 10 events", false),
+    ("observed=4&top=2", "2.00 ↑ incomplete", "The top row still accepts 4 events", false),
+    ("background=2.5&observed=0&top=1&step=twentieth", "0.80 ↑ incomplete", "ends in a gap", false),
+    ("observed=10&top=2", "", "None of these rows accepts 10 events", false),
+  )
+  tab = open_tab("/?{query}")
+  tab.press("s")
+  expect (tab.texts(css("#belt .limit")).last() else "") == chart
+  expect tab.has_text(css(".explanation"), explanation)
+  expect tab.has_text(css("#verdict"), "Incomplete") == not is_complete
+  expect tab.is_visible(css("#verdict.warning")) == not is_complete
+  expect tab.is_visible("Extend the grid") == not is_complete
+  expect tab.has_text(css("#result"), "≤") == is_complete
+  expect tab.has_text(css("#result"), "Signals between the rows weren’t tested") == is_complete
+  expect not tab.has_text(css("#result"), "It spans a gap")
+}

@@ -10,9 +10,17 @@ pub table label(verdict: Verdict) -> Str {
 
 // An incomplete interval isn't written as a limit, which someone might quote.
 pub fn limits(belt: Belt, found: Interval?, verdict: Verdict) -> Text {
+  claim result.contains("≤") == (found is not none and verdict.is_complete)
+
   span = found else return "No interval yet"
   (lower, upper) = (belt.rows[span.first].signal, belt.rows[span.last].signal)
   if verdict.is_complete { "{lower} ≤ μ ≤ {upper}" } else { "{lower} to at least {upper}" }
+}
+
+// What the chart writes at the interval's upper end.
+pub fn upper_label(belt: Belt, span: Interval, verdict: Verdict) -> Text {
+  upper = belt.rows[span.last].signal
+  if verdict.is_complete { "{upper}" } else { "{upper} ↑ incomplete" }
 }
 
 pub fn explain(verdict: Verdict, observed: Int) -> Text {
@@ -33,4 +41,53 @@ pub fn caveats(belt: Belt, observed: Int, span: Interval) -> Text {
   untested = "Signals between the rows weren’t tested, and could widen it."
   if gaps == 0 { return untested }
   "It spans a gap of {gaps.with_noun("row", "rows")} without this count. {untested}"
+}
+
+// Whether `span` runs from the lowest row that contains the count to the highest.
+spec fn spans(span: Interval, belt: Belt, count: Int) -> Bool {
+  span.first <= span.last < belt.rows.size
+    and belt.rows[span.first].contains(count)
+    and belt.rows[span.last].contains(count)
+    and every at, row in belt.rows {
+      if row.contains(count) { span.first <= at <= span.last }
+    }
+}
+
+// These three go all the way from a belt's rows to the words that a student reads.
+pub proof fn an_incomplete_interval_says_so(belt: Belt, observed: Int, span: Interval) {
+  require spans(span, belt, observed)
+  require span.last == belt.rows.size - 1 or interval.is_accepted_above(belt, observed)
+
+  spec lower = belt.rows[span.first].signal
+  spec upper = belt.rows[span.last].signal
+  claim if interval.judge(belt, observed) returns verdict {
+    label(verdict) == "Incomplete"
+      and (if limits(belt, interval.slice(belt, observed), verdict) returns text {
+        text == "{lower} to at least {upper}"
+      })
+      and (if upper_label(belt, span, verdict) returns text { text == "{upper} ↑ incomplete" })
+  }
+}
+
+pub proof fn a_complete_interval_is_written_as_limits(belt: Belt, observed: Int, span: Interval) {
+  require spans(span, belt, observed)
+  require span.last < belt.rows.size - 1 and not interval.is_accepted_above(belt, observed)
+
+  spec lower = belt.rows[span.first].signal
+  spec upper = belt.rows[span.last].signal
+  claim if interval.judge(belt, observed) returns verdict {
+    label(verdict) == (if span.first == 0 { "Upper limit" } else { "Two-sided" })
+      and (if limits(belt, interval.slice(belt, observed), verdict) returns text {
+        text == "{lower} ≤ μ ≤ {upper}"
+      })
+      and (if upper_label(belt, span, verdict) returns text { text == "{upper}" })
+  }
+}
+
+pub proof fn a_miss_gives_no_numbers(belt: Belt, observed: Int) {
+  require every row in belt.rows { not row.contains(observed) }
+
+  spec verdict = interval.judge(belt, observed)
+  claim label(verdict) == "Incomplete"
+  claim limits(belt, interval.slice(belt, observed), verdict) == "No interval yet"
 }
