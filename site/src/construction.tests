@@ -64,3 +64,10 @@ test "a sliced belt stays sliced, even on a grid that has lost the open row" {
   shorter = work.carried_to(small().belt)
   expect place(shorter) == (2, 7, 3) and shorter.is_sliced
 }
+
+test "a finer grid keeps the rows that were stacked above the open one" {
+  var work = small()
+  work.show_row(1)
+  work.previous_row()
+  expect place(work.carried_to(Belt(3.0, :cl90, Grid { top: 2, step: :tenth }))) == (0, 6, 6)
+}
