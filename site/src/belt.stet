@@ -28,6 +28,20 @@ pub data Run { key first: Size, last: Size }
 // The rows below `end` that contain `count`. There can be several runs of them, since a row
 // overshoots its target by a whole count, and its neighbor may not need that count.
 pub fn Belt.runs(self, count: Int, end: Size) -> List<Run> {
+  require end <= @rows.size
+
+  // The chart draws these, so it has a cell just where a row has the count.
+  claim every run in result { run.first <= run.last < end }
+  claim every run in result {
+    every at in run.first..=run.last { @rows[at].contains(count) }
+  }
+
+  claim every at in 0..end {
+    if @rows[at].contains(count) {
+      any run in result { run.first <= at <= run.last }
+    }
+  }
+
   var runs = List<Run>()
   for at in 0..end {
     if not @rows[at].contains(count) { continue }
@@ -42,6 +56,11 @@ pub fn Belt.runs(self, count: Int, end: Size) -> List<Run> {
 }
 
 pub fn Belt.highest_count(self) -> Int {
+  // The chart's axis goes this far, so no accepted count is off it.
+  claim every row in @rows {
+    every place in 0..row.size { row.ranked[place].count <= result }
+  }
+
   var highest = 0
   for row in @rows {
     for candidate in row.accepted() { highest = max(highest, candidate.count) }

@@ -8,6 +8,9 @@ import ./row { Row, total }
 pub fn covers(belt: Belt, truth: Size, count: Int) -> Bool {
   require truth < belt.rows.size
   claim if belt.rows[truth].contains(count) { result }
+  claim result
+    == (belt.rows[..truth + 1].any(row => row.contains(count))
+      and belt.rows[truth..].any(row => row.contains(count)))
 
   interval.slice(belt, count) is some(found) and found.has(truth)
 }
@@ -18,6 +21,13 @@ pub fn coverage(belt: Belt, truth: Size) -> Int {
 
   // Whichever tested signal is true, intervals contain it at least as often as they say.
   claim result >= belt.confidence.target
+
+  // It doesn't get there by counting an experiment whose interval misses.
+  claim result == belt.rows[truth].ranked.sum(candidate => if covers(belt, truth, candidate.count) {
+    candidate.probability
+  } else {
+    0
+  })
 
   row = belt.rows[truth]
   var covered = 0
@@ -34,6 +44,13 @@ pub data Trial { count: Int, found: Interval?, is_covered: Bool }
 
 // Simulates experiments whose true signal is that of row `truth`.
 pub fn trials(belt: Belt, truth: Size, how_many: Size, seed: Int) -> List<Trial> {
+  require truth < belt.rows.size
+  claim result.size == how_many
+  claim every trial in result { trial.found == interval.slice(belt, trial.count) }
+  claim every trial in result {
+    trial.is_covered == (trial.found is some(span) and span.first <= truth <= span.last)
+  }
+
   row = belt.rows[truth]
   var dice = random.new(seed), outcomes = List<Trial>()
   for _ in 0..how_many {

@@ -90,3 +90,9 @@ pub proof fn nobody_jumps_the_queue(row: Row, admitted: Size) {
     every waiting in row.ranked[admitted..] { inside.ratio >= waiting.ratio }
   }
 }
+
+pub proof fn ties_enter_lowest_first(row: Row, earlier: Size, later: Size) {
+  require earlier < later < row.ranked.size
+  require row.ranked[earlier].ratio == row.ranked[later].ratio
+  claim row.ranked[earlier].count < row.ranked[later].count
+}
