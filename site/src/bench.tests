@@ -1,0 +1,90 @@
+// No proof covers the handlers, which could hand the rules another experiment than the student's.
+import test_tabs { BrowserTab, css, open_tab, wait }
+import ./conclusion
+import ./reading { enter }
+import ./setup { Step }
+
+with test_tabs
+
+type Tenths = Int where 0 <= it <= 200
+type LowTop = Int where 1 <= it <= 16
+type CoarseStep = Int where 0 <= it <= 2
+type KeyIndex = Int where 0 <= it <= 3
+
+type Change =
+  | background(Tenths)
+  | observed(Observed)
+  | confidence(Confidence)
+  | top(LowTop)
+  | step(CoarseStep)
+  | press(KeyIndex)
+  | reload
+
+type Changes = List<Change> where it.size <= 8
+
+fn apply(change: Change, tab: BrowserTab, edit asked: Experiment) {
+  match change {
+    :background(tenths) => {
+      asked.background = F64(tenths) / 10.0
+      enter(tab, "Expected background", "{asked.background}")
+    }
+    :observed(count) => {
+      asked.observed = count
+      enter(tab, "Events observed", "{count}")
+    }
+    :confidence(confidence) => {
+      asked.confidence = confidence
+      tab.click(confidence.label)
+    }
+    :top(top) => {
+      asked.grid.top = top
+      enter(tab, "Signals up to", "{top}")
+    }
+    :step(index) => {
+      asked.grid.step = Step.all[index]
+      tab.type("In steps of", "{asked.grid.step.size}")
+    }
+    :press(index) => tab.press_in(css("#belt"), ["left", "right", "up", "down"][index])
+    :reload => {
+      wait(1s)
+      tab.reload()
+      tab.press("s")
+    }
+  }
+}
+
+fn expect_conclusion(tab: BrowserTab, asked: Experiment) {
+  fresh = Belt(asked.background, asked.confidence, asked.grid)
+  (span, judged) = (interval.slice(fresh, asked.observed), interval.judge(fresh, asked.observed))
+  expect tab.texts(css("#stacked, #limits, #verdict")) == [
+    "{fresh.rows.size} of {fresh.rows.size} rows",
+    conclusion.limits(fresh, span, judged),
+    "{conclusion.label(judged)}, {asked.confidence.label} CL",
+  ]
+}
+
+fn follow(changes: [Change]) {
+  tab = open_tab("/?background=1.5&observed=7&confidence=cl95&top=14&step=half")
+  var asked = Experiment {
+    background: 1.5,
+    observed: 7,
+    confidence: :cl95,
+    grid: Grid { top: 14, step: :half },
+  }
+
+  tab.press("s")
+  expect_conclusion(tab, asked)
+  for change in changes {
+    apply(change, tab, edit asked)
+    expect_conclusion(tab, asked)
+  }
+}
+
+test "each field changes its own part of the experiment, and no other" {
+  follow([:background(5), :observed(3), :confidence(:cl99), :top(13), :step(0), :reload])
+}
+
+test "after any changes, the interval is that of the experiment asked for" (changes: Changes) {
+  set_time_limit(120s)
+  follow(changes)
+}
