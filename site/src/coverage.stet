@@ -40,7 +40,7 @@ pub fn coverage(belt: Belt, truth: Size) -> Int {
   covered
 }
 
-pub data Trial { count: Int, found: Interval?, is_covered: Bool }
+pub data Trial { count: Int, found: Interval?, is_covered: Bool, is_complete: Bool }
 
 // Simulates experiments whose true signal is that of row `truth`.
 pub fn trials(belt: Belt, truth: Size, how_many: Size, seed: Int) -> List<Trial> {
@@ -51,15 +51,21 @@ pub fn trials(belt: Belt, truth: Size, how_many: Size, seed: Int) -> List<Trial>
     trial.is_covered == (trial.found is some(span) and span.first <= truth <= span.last)
   }
 
+  claim every trial in result { trial.is_complete == interval.judge(belt, trial.count).is_complete }
+
   row = belt.rows[truth]
   var dice = random.new(seed), outcomes = List<Trial>()
+
+  // Judging a count can take hundreds of rows above the grid, so each is judged only once.
   for _ in 0..how_many {
     count = count_at(row, dice.below(row.held_after(row.ranked.size)))
-    outcomes.push(Trial {
+    outcome = outcomes.first_where(earlier => earlier.count == count) else Trial {
       count,
       found: interval.slice(belt, count),
       is_covered: covers(belt, truth, count),
-    })
+      is_complete: interval.judge(belt, count).is_complete,
+    }
+    outcomes.push(outcome)
   }
 
   outcomes

@@ -73,7 +73,7 @@ view TrialLine(x: F64, trial: Trial) {
     if trial.found is some(span) {
       <line x1="{x}%" x2="{x}%" y1="{y_of(span.first)}%" y2="{y_of(span.last)}%"/>
     }
-    if trial.found?.touches_edge != false { <text x="{x}%" y="-5">"▲"</text> }
+    if not trial.is_complete { <text x="{x}%" y="-5">"▲"</text> }
   </g>
 }
 

@@ -25,3 +25,16 @@ test "the tally and the lines agree with the counts that were drawn" {
   expect measure(tab, last_six, "y1", 12.0).is_near(12.0 - 0.25, 0.001)
   expect measure(tab, last_six, "y2", 12.0).is_near(12.0 - 8.25, 0.001)
 }
+
+test "each simulated interval that's incomplete is marked" {
+  // In the first, zero's interval ends in a gap, and the highest counts miss the belt altogether.
+  (query, first_marked) = each(("background=2.5&top=1&step=twentieth", 0), ("top=6", 5))
+  tab = open_tab("/?{query}")
+  tab.press("s")
+  while tab.count(css("[data-count='{first_marked}']")) == 0 { tab.click("Run again") }
+  for count in 0..30 {
+    drawn = ".experiment[data-count='{count}']"
+    marked = tab.count(css("{drawn} text"))
+    expect marked == if count >= first_marked { tab.count(css(drawn)) } else { 0 }
+  }
+}
