@@ -27,3 +27,11 @@ test "the smallest belt opens partly built too" {
   tab = open_tab("/?background=0&confidence=cl68&top=1&step=whole")
   expect tab.is_visible("Finish and slice")
 }
+
+test "a shared address keeps every digit of the background" {
+  background = each("0.0034", "1e-9", "19.999999999")
+  tab = open_tab("/")
+  enter(tab, "Expected background", background)
+  wait(1s)
+  expect open_tab(tab.address()).value("Expected background").to_float() == background.to_float()
+}

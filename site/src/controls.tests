@@ -88,3 +88,32 @@ test "a finger that scrolls over the belt leaves it alone" {
   tab.cancel_touch()
   expect place(tab) == ("5.00", 5)
 }
+
+test "a button is disabled only when its step would do nothing" {
+  tab = open_tab("/?top=1&step=whole")
+  tab.click("Start over")
+  for (button, disabled) in [
+    ("Next count", "Previous row"),
+    ("Finish row", "Previous row"),
+    ("Next count", ""),
+    ("Finish row", "Next count, Next row"),
+    ("Previous row", "Previous row"),
+  ] {
+    tab.click(button)
+    expect tab.texts(css(".controls :disabled")).join(", ") == disabled
+  }
+
+  // Back at the first count, there's still a belt for Start over to clear.
+  for _ in 0..6 { tab.click("Previous count") }
+  expect tab.texts(css(".controls :disabled")) == ["Previous count", "Previous row"]
+}
+
+test "picking a row on the belt stops the playback" {
+  tab = open_tab("/")
+  tab.press("p")
+  tab.point_at(css("#belt"), 50.0, 46.5 * tab.bounding_box(css("#belt")).height / 49.0)
+  tab.pointer_down()
+  tab.pointer_up()
+  wait(2s)
+  expect place(tab) == ("0.50", 7) and tab.is_visible("Play")
+}
