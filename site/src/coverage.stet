@@ -51,7 +51,9 @@ pub fn trials(belt: Belt, truth: Size, how_many: Size, seed: Int) -> List<Trial>
     trial.is_covered == (trial.found is some(span) and span.first <= truth <= span.last)
   }
 
-  claim every trial in result { trial.is_complete == interval.judge(belt, trial.count).is_complete }
+  claim every trial in result {
+    trial.is_complete == interval.judge(belt, trial.count).is_complete
+  }
 
   row = belt.rows[truth]
   var dice = random.new(seed), outcomes = List<Trial>()
@@ -65,6 +67,7 @@ pub fn trials(belt: Belt, truth: Size, how_many: Size, seed: Int) -> List<Trial>
       is_covered: covers(belt, truth, count),
       is_complete: interval.judge(belt, count).is_complete,
     }
+
     outcomes.push(outcome)
   }
 
