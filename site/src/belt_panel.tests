@@ -86,3 +86,16 @@ test "the badge, the chart, the explanation and the offer all agree with each ve
   expect tab.has_text(css("#result"), "Signals between the rows weren’t tested") == is_complete
   expect not tab.has_text(css("#result"), "It spans a gap")
 }
+
+test "a finished belt is drawn above the open row too, with a shadow as tall as the interval" {
+  tab = open_tab("/?observed=6")
+  tab.press("s")
+  expect belt_cells(tab, ".stacked", 23.0, 49.0).filter(cell => cell.0 == 6) == [(6, 1, 33)]
+  expect measure(tab, "#belt .shadow", "y", 49.0).is_near(49.0 - 33.5, 0.001)
+  expect measure(tab, "#belt .shadow", "height", 49.0).is_near(32.0, 0.001)
+}
+
+test "an observation beyond the belt is still on the chart" {
+  tab = open_tab("/?observed=30")
+  expect measure(tab, "#belt .observation line", "x1", 32.0).is_near(30.5, 0.001)
+}

@@ -14,3 +14,9 @@ test "simulated counts have the Poisson mean and variance, and are covered from 
   expect (outcomes.sum(trial => (trial.count - 8).pow(2)) - 80_000).abs() < 4000
   expect outcomes.all(trial => trial.is_covered == (4 <= trial.count <= 13))
 }
+
+test "a count is drawn for exactly as many points as its probability" {
+  row = Row(0.5, 3.0, 900_000_000_000)
+  first = row.held_after(1)
+  expect [0, first - 1, first].map(point => count_at(row, point)) == [4, 4, 3]
+}

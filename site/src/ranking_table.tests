@@ -26,3 +26,10 @@ test "every column is in view on a laptop" {
   (panel, cell) = (tab.bounding_box(css("#ranking")), tab.bounding_box(css("#ranking .newest")))
   expect cell.x + cell.width <= panel.x + panel.width
 }
+
+test "the best signal and its chance follow the student's background" {
+  tab = open_tab("/?background=0.5")
+  tab.click("Finish row")
+  expect tab.texts(css("#ranking tr:has(.newest) td"))
+    == ["8", "2", "6.18%", "1.50", "27.06%", "0.228", "91.96%"]
+}

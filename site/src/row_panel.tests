@@ -58,3 +58,15 @@ test "the meter is to scale" {
   expect tab.attribute(css(".meter span", text: "6"), "style")?.contains("width: 12.214%") == true
   expect tab.attribute(css(".meter i"), "style")?.contains("left: 90%") == true
 }
+
+test "the words and the outlines follow the student's background and confidence level" {
+  tab = open_tab("/?background=0.5&confidence=cl95")
+
+  // The newest count is 8, and the outline at zero takes the axis up to 80%.
+  expect measure(tab, "#probabilities .newest .trial", "height", 80.0).is_near(8.487, 0.001)
+  expect measure(tab, "#probabilities :nth-child(1 of .marks) .best", "height", 80.0)
+    .is_near(60.653, 0.001)
+  expect tab.has_text(css("#narration"), "The row is still short of 95%.")
+  for _ in 0..5 { tab.click("Previous count") }
+  expect tab.has_text(css("#narration"), "with a background of 0.5?")
+}
