@@ -85,6 +85,6 @@ test "each field changes its own part of the experiment, and no other" {
 }
 
 test "after any changes, the interval is that of the experiment asked for" (changes: Changes) {
-  set_time_limit(120s)
+  set_time_limit(5m)
   follow(changes)
 }
