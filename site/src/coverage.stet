@@ -8,6 +8,8 @@ import ./row { Row, total }
 pub fn covers(belt: Belt, truth: Size, count: Int) -> Bool {
   require truth < belt.rows.size
   claim if belt.rows[truth].contains(count) { result }
+
+  // The truth is caught just when the count is accepted both at or below it, and at or above it.
   claim result
     == (belt.rows[..truth + 1].any(row => row.contains(count))
       and belt.rows[truth..].any(row => row.contains(count)))

@@ -57,6 +57,7 @@ spec fn is_in_reach_above(belt: Belt, at: Size, count: Int) -> Bool {
   }
 }
 
+// Whether a taller grid would have another row with the count, as far up as the page looks.
 pub spec fn is_accepted_above(belt: Belt, count: Int) -> Bool {
   any at: Size {
     is_in_reach_above(belt, at, count) and would_contain(belt, at, count)

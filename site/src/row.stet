@@ -55,6 +55,7 @@ fn counts_needed(ranked: [Candidate], target: Target) -> Size? {
 
   var held = 0
   for place, candidate in ranked {
+    // The counts so far fall short, so the first to reach the target is the last that's needed.
     invariant held == total(ranked[..place]) and held < target
 
     held += candidate.probability
