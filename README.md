@@ -20,7 +20,8 @@ The address holds the experiment, so it can be shared.
 - **The grid's edge means its top.** The grid starts at zero, and no signal is lower, so an interval
   that reaches zero is shown as a complete upper limit.
 - Two more cases are marked incomplete: when no row contains the count, and when the grid ends in a
-  gap, so that a row above it would contain the count again.
+  gap, so that a row above it would contain the count again. Simulated intervals are marked by the
+  same rule.
 - Counts whose ratios tie, as they do at a signal of zero, enter lowest first.
 - The limits are tested signals, so a coarse grid can give too narrow an interval. The page says so.
 - The paper's tables lengthen some intervals so that a limit never rises with the background. This
@@ -32,20 +33,33 @@ The address holds the experiment, so it can be shared.
 
 ## The rules, and how they're kept
 
-The proofs are about the probabilities and ratios as the page computes them. Probabilities are whole
-parts in a trillion, rounded down, so their sums are exact.
+The proofs are about the probabilities and ratios that `poisson.stet` computes, and about calls that
+return. Probabilities are whole parts in a trillion, rounded down, so their sums are exact.
 
-| Rule | Proved | Not proved |
+| Rule | Proved | Where the proof stops |
 |-|-|-|
-| A finished row holds at least the requested probability (`row.stet`, `belt.stet`) | Every row of a belt does, and wouldn't without its last count. | That the ranked counts are enough to fill a row is checked on every call, and tested. |
-| Whole counts enter strictly in rank order (`ranking.stet`, `row.stet`, `construction.stet`) | Each count up to a cutoff is ranked once. A step within a row admits or takes back exactly one, and no waiting count has a higher ratio than one that's in. | That no count past the cutoff belongs in a row is tested. |
-| The interval spans every tested signal whose row contains the count (`interval.stet`) | It includes every such row, and begins and ends on one. | |
-| An interval that touches the edge is incomplete (`interval.stet`) | If the top row contains the count, the verdict is incomplete. | The search above the grid is tested, and so is the verdict on other intervals being complete. |
-| Intervals keep their promise (`coverage.stet`) | If any tested signal is the true one, the interval contains it with at least the requested probability. | Nothing is promised for a signal between rows. The simulated experiments are tested. |
+| A row belongs to its experiment (`row.stet`, `belt.stet`) | A belt has a row for each signal of its grid. Each count's probability and ratio are those of that signal and the belt's background. | The Poisson formulas are tested. |
+| A finished row holds at least the requested probability (`row.stet`, `belt.stet`, `construction.stet`) | Every row of a belt does, and wouldn't without its last count. The open row counts as finished just when the counts in it reach the target. | That the ranked counts are enough to fill a row is checked on every call, and tested. That each level's target matches its label is tested. |
+| Whole counts enter strictly in rank order (`ranking.stet`, `row.stet`, `construction.stet`) | Every row ranks each count up to a cutoff once, with ties lowest first. A step within a row admits or takes back exactly one, and no waiting count has a higher ratio than one that's in. | That no count past the cutoff belongs in a row is tested. |
+| Students step across rows (`construction.stet`) | Where each step lands. Stepping by a row, picking one or slicing leaves that row finished, and only a whole belt is sliced. Only starting over takes rows off. On a new belt, the open row is the nearest at or below the old one, and a finished row, finished belt or slice stays so. | Playback, which buttons are enabled, and how much of a half-built belt carries over are tested. |
+| The interval spans every tested signal whose row contains the count (`interval.stet`, `conclusion.stet`) | It includes every such row, and begins and ends on one. The two numbers written are those rows' signals. | |
+| An interval that touches the edge is incomplete (`interval.stet`) | It's complete just when some row contains the count, the top row doesn't, and nor does any row above the grid before the count is out of reach. Extending the grid clears those rows, or goes to 50. | "Out of reach" is a Chernoff bound, and is tested. So is that one extension is enough, and that a grid to 50 completes every interval. |
+| The student is told so (`conclusion.stet`) | An incomplete interval is labeled "Incomplete" and written "… to at least …", never with "≤", and its label for the chart says "incomplete". A complete one is written as limits. A count that no row contains gets no numbers. | The sentences of explanation are tested. |
+| The chart shows the belt (`belt.stet`) | The runs of cells to draw cover just the rows that contain their count. | Where they're drawn is tested. |
+| Intervals keep their promise (`coverage.stet`) | If any tested signal is the true one, the interval contains it with at least the requested probability. The long-run figure adds up just the ranked counts whose intervals do. A simulated experiment has the belt's interval and verdict for its count. | Nothing is promised for a signal between rows. That the simulated counts are Poisson is tested. |
 
-The rest is only tested. The Poisson arithmetic is compared with the paper's Table I, some of its
-intervals, and a second calculation. Page tests read back the figures, the table and the charts,
-and try the fields, keys, dragging, playback and address.
+No proof covers a view or a handler, so it's only tested that the page gives these rules the
+student's experiment and shows their answers.
+
+- **The arithmetic** is compared with the paper's Table I and some of its intervals.
+  `model.tests` compares every row and interval of generated and extreme experiments with a slow,
+  plain construction, which shares no arithmetic with the page, ranks 200 counts in every row, and
+  needs no Chernoff bound.
+- **Page tests** read back the figures, the table and the charts, and try the fields, keys,
+  dragging, playback and address. `bench.tests` makes generated changes to the experiment, and
+  checks the interval after each.
+- **Checked at run time:** that a row can be filled, that a ratio is a number, that a mean is small
+  enough to rank, and that a row which a handler asks for is on the belt.
 
 ## Parts
 
