@@ -70,3 +70,17 @@ test "the words and the outlines follow the student's background and confidence 
   for _ in 0..5 { tab.click("Previous count") }
   expect tab.has_text(css("#narration"), "with a background of 0.5?")
 }
+
+test "a rare count that enters isn't said to have no chance" {
+  tab = open_tab("/?background=10")
+  tab.click("Start over")
+  tab.click("Finish row")
+  for _ in 0..14 { tab.click("Next count") }
+  expect tab.texts(css("#narration strong")) == ["n = 0 enters, with rank 13."]
+
+  // These are e^−10.25 and e^−10.
+  expect tab.has_text(
+    css("#narration"),
+    "of 0.00353%, and its best signal, 0.00, gives 0.00453%. So R = 0.779.",
+  )
+}
