@@ -1,4 +1,5 @@
 import test_tabs { css, open_tab }
+import ./reading { figure }
 
 with test_tabs
 
@@ -32,4 +33,15 @@ test "the best signal and its chance follow the student's background" {
   tab.click("Finish row")
   expect tab.texts(css("#ranking tr:has(.newest) td"))
     == ["8", "2", "6.18%", "1.50", "27.06%", "0.228", "91.96%"]
+}
+
+test "on any background, dividing a line's two chances gives its R" {
+  tab = open_tab("/?background={each(0..=20)}&confidence=cl99&top=4&step=whole")
+  tab.click("Start over")
+  for _ in 0..=4 {
+    tab.press("shift+up")
+    for line in tab.texts(css("#ranking td")).chunks(7) {
+      expect (figure(line[2]) / figure(line[4])).is_near(figure(line[5]), 0.011)
+    }
+  }
 }

@@ -4,8 +4,12 @@ import test_tabs { BrowserTab, css }
 // An attribute such as x="12.5%", for an axis that's `span` units long.
 pub fn measure(tab: BrowserTab, selector: Str, name: Str, span: F64) -> F64 {
   text = tab.attribute(css(selector), name) else panic("the attribute is missing")
-  number = text.replace("%", "").to_float() else panic("the attribute isn't a number")
-  number * span / 100.0
+  figure(text) * span / 100.0
+}
+
+// The number in a text such as "12.5%" or "0.760".
+pub fn figure(text: Str) -> F64 {
+  text.replace("%", "").to_float() else panic("the text isn't a number")
 }
 
 // Each rectangle in a group of the belt, as its count, its first row and its last row.

@@ -1,4 +1,5 @@
 import ./belt { Belt }
+import ./reading
 import ./setup { Background, Grid }
 
 // What's said of the first count to enter the row for a whole-number signal.
@@ -19,4 +20,12 @@ test "a tie is mentioned only when there is one" {
 
 test "above the first row, a ratio of 1 is put down to the best signal" {
   expect first_words(3.0, 1).detail.contains("19.53%, and its best signal, 1.00, gives 19.53%.")
+}
+
+test "a percentage is never too high, and is short by under a hundredth of itself" (
+  parts: poisson.Probability,
+) {
+  probability = parts / each(1, 1000, 1_000_000, 1_000_000_000)
+  written = (reading.figure(percentage(probability)) * 1e10).round()
+  expect 0.99 * F64(probability) <= written <= F64(probability)
 }
