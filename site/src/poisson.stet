@@ -2,6 +2,7 @@
 
 // Probabilities are whole numbers of parts in a trillion, so that they add up exactly.
 pub const certain = 1_000_000_000_000
+pub const one_percent = certain / 100
 
 pub type Probability = Int where 0 <= it <= certain
 pub type Ratio = F64 where 0.0 <= it <= 1.0

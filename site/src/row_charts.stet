@@ -1,10 +1,8 @@
 // The open row's counts: how probable each one is, and its likelihood ratio.
 import ./bench
 import ./plot { Bands, CountTicks, ValueTick, percent }
-import ./poisson
+import ./poisson { one_percent }
 import ./row { Row }
-
-const one_percent = poisson.certain / 100
 
 // `place` is the count's position in the ranking, from zero.
 data Column { key count: Int, place: Int, probability: Int, best_probability: Int, ratio: F64 }

@@ -1,12 +1,18 @@
 // The sentences that talk a student through a row.
 import ./construction { Construction }
-import ./poisson
+import ./poisson { one_percent }
 import ./ranking { Candidate }
 
 // This rounds down, so a row that's just short of its target never looks as if it had reached it.
+// A small chance keeps three figures, so that a student can divide two of them and get R.
 pub fn percentage(probability: Int) -> Text {
-  hundredths = probability / (poisson.certain / 10_000)
-  "{hundredths / 100}.{(hundredths % 100).zero_pad(2)}%"
+  var places = 2, last_place = one_percent / 100
+  while 0 < probability < 100 * last_place and last_place > 1 {
+    places += 1
+    last_place /= 10
+  }
+
+  "{probability / one_percent}.{(probability % one_percent / last_place).zero_pad(places)}%"
 }
 
 pub data Narration { headline: Text, detail: Text }
@@ -55,4 +61,6 @@ fn accepted_range(accepted: [Candidate]) -> Text {
 
 expect percentage(899_999_999_999) == "89.99%"
 expect percentage(30_500_000_000) == "3.05%"
+expect percentage(2061) == "0.000000206%"
+expect percentage(0) == "0.00%"
 expect percentage(poisson.certain) == "100.00%"
