@@ -1,5 +1,5 @@
 import test_tabs { BrowserTab, css, open_tab }
-import ./reading { belt_cells, enter, measure }
+import ./reading { belt_cells, enter, measure, overprinted }
 
 with test_tabs
 
@@ -98,4 +98,11 @@ test "a finished belt is drawn above the open row too, with a shadow as tall as 
 test "an observation beyond the belt is still on the chart" {
   tab = open_tab("/?observed=30")
   expect measure(tab, "#belt .observation line", "x1", 32.0).is_near(30.5, 0.001)
+}
+
+test "both limits of a short interval can be read on the chart" {
+  tab = open_tab("/?observed=21")
+  tab.press("s")
+  expect tab.texts(css("#belt .limit")).join(" to ") == "11.00 to 12.00 ↑ incomplete"
+  expect overprinted(tab, "#belt .limit") == []
 }

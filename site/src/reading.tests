@@ -23,6 +23,19 @@ pub fn belt_cells(tab: BrowserTab, group: Str, columns: F64, rows: F64) -> List<
   })
 }
 
+// Each pair of these labels that are drawn over one another.
+pub fn overprinted(tab: BrowserTab, selector: Str) -> List<(Text, Text)> {
+  (labels, boxes) = (tab.texts(css(selector)), tab.bounding_boxes(css(selector)))
+  var pairs = List<(Text, Text)>()
+  for later, box in boxes {
+    for earlier in 0..later {
+      if box.overlaps(boxes[earlier]) { pairs.push((labels[earlier], labels[later])) }
+    }
+  }
+
+  pairs
+}
+
 pub fn whole(number: F64) -> Int { number.round().to_int_clamped() }
 
 pub fn enter(tab: BrowserTab, field: Str, text: Str) {
