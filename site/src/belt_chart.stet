@@ -7,6 +7,9 @@ import ./plot { Bands, CountTicks, ValueTick }
 // Beyond this many, rows are too thin to draw a line between.
 const most_ruled_rows = 81
 
+// The percentage of the chart's height that two labels need, when the chart is at its smallest.
+const room_for_two_labels = 15.0
+
 live highest_count = bench.work.belt.highest_count()
 live counts = Bands { last: max(@highest_count, bench.observed) + 1 }
 live rows = Bands { last: bench.work.belt.grid.last_row() }
@@ -103,13 +106,16 @@ view Observation() {
 
   <g class="observation">
     <line x1="{x}%" x2="{x}%" y1="0" y2="100%"/>
-    <text x="{x}%" y="-6">"observed {bench.observed}"</text>
+    <text x="{x}%" y="-9">"observed {bench.observed}"</text>
   </g>
 }
 
 // The observed count's cells, and their shadow on the axis of signals.
 view SlicedColumn(span: Interval) {
   (top, bottom) = (@rows.middle(@rows.flipped(span.last)), @rows.middle(@rows.flipped(span.first)))
+  lower = bench.work.belt.rows[span.first].signal
+  upper = conclusion.upper_label(bench.work.belt, span, bench.verdict)
+  is_short = bottom - top < room_for_two_labels
 
   <g class="slice">
     <rect
@@ -125,14 +131,12 @@ view SlicedColumn(span: Interval) {
       }
     </g>
     <line class="span" x1="-3" x2="-3" y1="{top}%" y2="{bottom}%"/>
-    if span.first > 0 {
-      <text class="limit" x="5" y="{bottom}%" dy="-4">
-        "{bench.work.belt.rows[span.first].signal}"
-      </text>
+    if span.first > 0 and not is_short {
+      <text class="limit" x="5" y="{bottom}%" dy="-4">"{lower}"</text>
     }
     // The label goes under the limit if there's no room over it.
     <text class="limit" x="5" y="{top}%" dy={if top < 6.0 { 14 } else { -5 }}>
-      {conclusion.upper_label(bench.work.belt, span, bench.verdict)}
+      if span.first > 0 and is_short { "{lower} to {upper}" } else { "{upper}" }
     </text>
   </g>
 }

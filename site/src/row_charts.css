@@ -1,5 +1,5 @@
 .plot { flex: 1; min-height: 4.75rem }
-.plot.ranked { margin-top: 1.4rem }
+.plot.ranked { container-type: inline-size; margin-top: 1.4rem }
 
 .marks { color: var(--waiting); fill: currentColor; transition: color 0.15s }
 .admitted { color: var(--accepted) }
@@ -14,6 +14,11 @@
 .plot.crowded .rank { font-size: 9.5px }
 .packed .marks:not(.newest) .rank { display: none }
 
-@media (max-width: 40rem) {
+/* The chart is as narrow beside the belt on a tablet as it is alone on a large phone. */
+@container (max-width: 29rem) {
   .crowded .marks:not(.newest) .rank { display: none }
+}
+
+@container (max-width: 18rem) {
+  .plot .rank { font-size: 9px }
 }
