@@ -1,4 +1,4 @@
-import test_tabs { css, open_tab }
+import test_tabs { BrowserTab, css, open_tab, wait }
 import ./reading { figure }
 
 with test_tabs
@@ -44,4 +44,23 @@ test "on any background, dividing a line's two chances gives its R" {
       expect (figure(line[2]) / figure(line[4])).is_near(figure(line[5]), 0.011)
     }
   }
+}
+
+fn is_in_view(tab: BrowserTab, cell: Str) -> Bool {
+  (frame, box) = (tab.bounding_box(css("#ranking .lines")), tab.bounding_box(css(cell)))
+  frame.x <= box.x and box.x + box.width <= frame.x + frame.width
+}
+
+fn hold(tab: BrowserTab, key: Str) {
+  for _ in 0..8 {
+    tab.press_in(css("#ranking .lines"), key)
+    wait(200ms)
+  }
+}
+
+test "the keyboard can scroll to the last column in a small window" {
+  tab = open_tab("/")
+  tab.resize(1024, 768)
+  hold(tab, "right")
+  expect is_in_view(tab, "#ranking .newest")
 }
