@@ -64,3 +64,24 @@ test "the keyboard can scroll to the last column in a small window" {
   hold(tab, "right")
   expect is_in_view(tab, "#ranking .newest")
 }
+
+test "at any width, the arrows reach both ends of the table, and leave the row alone" {
+  set_time_limit(120s)
+
+  // This row has the smallest chances, and so the widest table.
+  tab = open_tab("/?background=20&confidence=cl99&top=4")
+  tab.resize(each(320, 480, 660, 970, 1100, 1280), 768)
+  held = tab.texts(css("#row-title, #held"))
+  for (key, cell) in [("right", ".newest"), ("left", "th:first-child svg")] {
+    hold(tab, key)
+    expect is_in_view(tab, "#ranking {cell}")
+    expect tab.texts(css("#row-title, #held")) == held
+  }
+}
+
+test "the arrows still step after a click on a column's heading" {
+  tab = open_tab("/")
+  tab.click(css("#ranking th button", text: "Chance"))
+  tab.press("right")
+  expect tab.texts(css("#held")) == ["The row holds 69.68%"]
+}
