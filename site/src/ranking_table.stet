@@ -61,8 +61,21 @@ pub view RankingTable() {
   <section id="ranking" class="panel">
     <h2>"The ranking for μ = {bench.work.row().signal}, in numbers"</h2>
     <p class="muted">"Counts enter in order of R. Sort by chance to see how that order differs."</p>
-    <data_table.Table table={@table} label="Ranked counts" cards={false} cell={Cell} class="lines"/>
+    <data_table.Table
+      table={@table}
+      label="Ranked counts"
+      cards={false}
+      cell={Cell}
+      class="lines"
+      on.keydown.left={keep_for_scrolling(event)}
+      on.keydown.right={keep_for_scrolling(event)}
+    />
   </section>
+}
+
+// With the focus on the table itself, an arrow scrolls it instead of taking a step.
+fn keep_for_scrolling(event: KeyEvent) {
+  if event.target_is_self { event.stop_propagation() }
 }
 
 view Cell(line: Line, field: Text) {
