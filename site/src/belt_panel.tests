@@ -106,3 +106,9 @@ test "both limits of a short interval can be read on the chart" {
   expect tab.texts(css("#belt .limit")).join(" to ") == "11.00 to 12.00 ↑ incomplete"
   expect overprinted(tab, "#belt .limit") == []
 }
+
+test "a count far below the background isn't said to be explained by it" {
+  tab = open_tab("/?background=20&observed=0")
+  tab.press("s")
+  expect tab.has_text(css(".explanation"), "The row for no signal accepts 0 events")
+}

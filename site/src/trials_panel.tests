@@ -38,3 +38,10 @@ test "each simulated interval that's incomplete is marked" {
     expect marked == if count >= first_marked { tab.count(css(drawn)) } else { 0 }
   }
 }
+
+test "in a gap, the long-run figure isn't all put down to the row's own counts" {
+  tab = open_tab("/")
+  tab.click(css(".lessons strong", text: "A gap in the slice"))
+  expect tab.texts(css("#held")) == ["The row holds 90.45%"]
+  expect tab.has_text(css("#tally"), "93.47% do. That’s at least what the true row holds, since")
+}
