@@ -24,6 +24,9 @@ pub fn coverage(belt: Belt, truth: Size) -> Int {
   // Whichever tested signal is true, intervals contain it at least as often as they say.
   claim result >= belt.confidence.target
 
+  // That's because it's at least what the true row holds. It's more where an interval spans a gap.
+  claim result >= total(belt.rows[truth].ranked[..belt.rows[truth].size])
+
   // It doesn't get there by counting an experiment whose interval misses.
   claim result == belt.rows[truth].ranked.sum(candidate => if covers(belt, truth, candidate.count) {
     candidate.probability
