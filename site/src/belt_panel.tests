@@ -68,8 +68,8 @@ test "a gap is drawn, spanned and explained, and a grid that ends in it is incom
 
 test "the badge, the chart, the explanation and the offer all agree with each verdict" {
   (query, chart, explanation, is_complete) = each(
-    ("observed=4", "5.50", "Background alone can explain 4 events", true),
-    ("observed=6", "8.25", "Background alone doesn’t accept 6 events", true),
+    ("observed=4", "5.50", "The row for no signal accepts 4 events", true),
+    ("observed=6", "8.25", "The row for no signal doesn’t accept 6 events", true),
     ("observed=10", "12.00 ↑ incomplete", "The top row still accepts 10 events", false),
     ("observed=4&top=2", "2.00 ↑ incomplete", "The top row still accepts 4 events", false),
     ("background=2.5&observed=0&top=1&step=twentieth", "0.80 ↑ incomplete", "ends in a gap", false),

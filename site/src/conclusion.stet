@@ -26,8 +26,8 @@ pub fn upper_label(belt: Belt, span: Interval, verdict: Verdict) -> Text {
 pub fn explain(verdict: Verdict, observed: Int) -> Text {
   seen = observed.with_noun("event", "events")
   match verdict {
-    :upper_limit => "Background alone can explain {seen}, so the interval reaches zero."
-    :two_sided => "Background alone doesn’t accept {seen}, so zero is left out. A discovery takes a stricter test."
+    :upper_limit => "The row for no signal accepts {seen}, so the interval reaches zero."
+    :two_sided => "The row for no signal doesn’t accept {seen}, so zero is left out. A discovery takes a stricter test."
     :cut_off => "The top row still accepts {seen}. That’s the edge of the grid, and not a limit."
     :resumes => "The grid ends in a gap: a row above its top would accept {seen} again."
     :missed =>

@@ -46,8 +46,8 @@ view Trials() {
       <strong>
         "{@trials.count(trial => trial.is_covered)} of these {trial_count} intervals catch the truth."
       </strong>
-      " In the long run {percentage(@long_run)} do, since every count in the true row gives an "
-      "interval that includes it."
+      " In the long run {percentage(@long_run)} do. That’s at least what the true row holds, since "
+      "each of its counts gives an interval that includes it."
     </p>
     <button on.click={@seed += 1}><Icon name={icons.dices}/>"Run again"</button>
   </div>
