@@ -35,3 +35,21 @@ test "a shared address keeps every digit of the background" {
   wait(1s)
   expect open_tab(tab.address()).value("Expected background").to_float() == background.to_float()
 }
+
+test "an address that asks for too much background says so, and is put right" {
+  tab = open_tab("/?background=25&observed=28")
+  wait(1s)
+  expect tab.screen().contains("The address’s “background” can’t be used")
+  expect tab.address() == "/?background=3&observed=28&confidence=cl90&top=12&step=quarter"
+}
+
+test "going back from a fragment leaves the experiment in the address" {
+  tab = open_tab("/?background=1")
+  tab.visit("/?background=1#ranking")
+  enter(tab, "Expected background", "7")
+  wait(1s)
+  tab.back()
+  wait(1s)
+  expect tab.value("Expected background") == "7"
+  expect open_tab(tab.address()).value("Expected background") == "7"
+}
