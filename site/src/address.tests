@@ -1,4 +1,4 @@
-import test_tabs { css, open_tab, wait }
+import test_tabs { BrowserTab, css, open_tab, wait }
 import ./reading { enter }
 
 with test_tabs
@@ -52,4 +52,46 @@ test "going back from a fragment leaves the experiment in the address" {
   wait(1s)
   expect tab.value("Expected background") == "7"
   expect open_tab(tab.address()).value("Expected background") == "7"
+}
+
+type Given = missing | usable | unusable
+
+fn expect_address_agrees(tab: BrowserTab, shown: [Text]) {
+  wait(1s)
+  for part in tab.address().cut('#').0.replace("/?", "").split('&') {
+    expect part == "/" or shown.has(part)
+  }
+}
+
+test "each part of an address is used, or else refused aloud and put right" {
+  var choices = [Given.all[each(0..3)]; 5]
+  choices[each(0..5)] = Given.all[each(0..3)]
+
+  var asked = List<Text>(), shown = List<Text>(), refused = List<Text>()
+  for at, (name, usual, usable, unusable) in [
+    ("background", "3", "0.5", "20.1"),
+    ("observed", "4", "7", "2.5"),
+    ("confidence", "cl90", "cl95", "95"),
+    ("top", "12", "3", ""),
+    ("step", "quarter", "whole", "0.1"),
+  ] {
+    value = if choices[at] == :usable { usable } else { unusable }
+    if choices[at] != :missing { asked.push("{name}={value}") }
+    if choices[at] == :unusable { refused.push(name) }
+    shown.push("{name}={if choices[at] == :usable { usable } else { usual }}")
+  }
+
+  tab = open_tab(if asked.is_empty() { "/" } else { "/?{asked.join("&")}" })
+  expect_address_agrees(tab, shown)
+  for name in ["background", "observed", "confidence", "top", "step"] {
+    expect tab.screen().contains("“{name}” can’t be used") == refused.has(name)
+  }
+
+  tab.visit("{tab.address()}#ranking")
+  enter(tab, "Events observed", "9")
+  shown[1] = "observed=9"
+  expect_address_agrees(tab, shown)
+  tab.back()
+  wait(1s)
+  expect tab.address() == "/?{shown.join("&")}"
 }
