@@ -2,26 +2,36 @@
 import router
 import ./setup { Confidence, Experiment, Grid, Step }
 
-// Whatever is missing or makes no sense gets its default.
-pub fn read_experiment() -> Experiment {
+// `refused` has the names of the parts that make no sense. They get their defaults, as missing ones
+// do.
+pub data Reading { experiment: Experiment, refused: List<Text> = [] }
+
+pub fn read() -> Reading {
   usual = Experiment {}
-  Experiment {
-    background: setup.read_background(part("background")) else usual.background,
-    observed: setup.read_observed(part("observed")) else usual.observed,
-    confidence: Confidence.from_name(part("confidence")) else usual.confidence,
+  var refused = List<Text>()
+  experiment = Experiment {
+    background: part("background", setup.read_background, edit refused) else usual.background,
+    observed: part("observed", setup.read_observed, edit refused) else usual.observed,
+    confidence: part("confidence", Confidence.from_name, edit refused) else usual.confidence,
     grid: Grid {
-      top: setup.read_top(part("top")) else usual.grid.top,
-      step: Step.from_name(part("step")) else usual.grid.step,
+      top: part("top", setup.read_top, edit refused) else usual.grid.top,
+      step: part("step", Step.from_name, edit refused) else usual.grid.step,
     },
   }
+
+  Reading { experiment, refused }
 }
 
-pub fn write_experiment(experiment: Experiment) {
-  if experiment == read_experiment() { return }
+pub fn write(experiment: Experiment) {
+  if read() == (Reading { experiment }) { return }
   Experiment { background, observed, confidence, grid } = experiment
   router.replace(
     "?background={background}&observed={observed}&confidence={confidence.name}&top={grid.top}&step={grid.step.name}"
   )
 }
 
-fn part(name: Str) -> Text { router.query(name) else "" }
+fn part<T: Owned>(name: Str, parse: fn(Str) -> T?, edit refused: List<Text>) -> T? {
+  value = parse(try router.query(name))
+  if value is none { refused.push(name) }
+  value
+}

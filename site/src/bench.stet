@@ -1,4 +1,6 @@
 // The page's state: the experiment, and how far its belt has been built.
+import router
+import widgets/toasts
 import ./address
 import ./belt { Belt }
 import ./construction { Construction }
@@ -15,8 +17,8 @@ pub type Move =
   | slice
   | play_or_pause
 
-pub var work = opening(address.read_experiment())
-pub var observed: Observed = address.read_experiment().observed
+pub var work = opening(address.read().experiment)
+pub var observed: Observed = address.read().experiment.observed
 pub var is_playing = false
 
 live experiment = Experiment {
@@ -38,12 +40,19 @@ fn opening(experiment: Experiment) -> Construction {
   begun
 }
 
-// It waits for a slider to settle, since browsers limit how often an address may change.
+task warn_of_refused_parts {
+  for name in address.read().refused {
+    toasts.show("The address’s “{name}” can’t be used, so the page has its default.", kind: :warning)
+  }
+}
+
+// It waits for a slider to settle, since browsers limit how often an address may change. It follows
+// the address too, since Back can bring back an earlier one.
 task keep_address {
-  restart on @experiment
+  restart on @experiment, router.url
 
   await sleep(300ms)
-  address.write_experiment(@experiment)
+  address.write(@experiment)
 }
 
 pub fn can(move: Move) -> Bool {
