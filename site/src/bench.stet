@@ -42,7 +42,10 @@ fn opening(experiment: Experiment) -> Construction {
 
 task warn_of_refused_parts {
   for name in address.read().refused {
-    toasts.show("The address’s “{name}” can’t be used, so the page has its default.", kind: :warning)
+    toasts.show(
+      "The address’s “{name}” can’t be used, so the page has its default.",
+      kind: :warning,
+    )
   }
 }
 
