@@ -135,6 +135,14 @@ pub fn Construction.carried_to(self, take belt: Belt) -> Construction {
     (place <= result.at) == (row.signal <= @row().signal)
   }
 
+  // Above it, a half-built belt has just the rows that are no higher than the student had got.
+  claim if @stacked < @belt.rows.size {
+    every place in result.at + 1..result.belt.rows.size {
+      (place < result.stacked)
+        == (@stacked > 0 and result.belt.rows[place].signal <= @belt.rows[@stacked - 1].signal)
+    }
+  }
+
   at = belt.grid.row_at_or_below(@row().signal)
   size = belt.rows[at].size
   admitted = if @is_row_finished() { size } else { min(@admitted, size - 1) }

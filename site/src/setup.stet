@@ -35,7 +35,12 @@ pub fn Grid.last_row(self) -> Size {
   @top * 100 / @step.size.units
 }
 
-pub fn Grid.signal(self, row: Size) -> Signal { @step.size * row }
+pub fn Grid.signal(self, row: Size) -> Signal {
+  // The claims about rows above the top go through this, and a belt's own claims stop at the top.
+  claim result.units == row * @step.size.units
+
+  @step.size * row
+}
 
 pub fn Grid.row_at_or_below(self, signal: Signal) -> Size {
   (signal.units / @step.size.units).clamp(0, @last_row())
