@@ -11,7 +11,8 @@ pub type Ratio = F64 where 0.0 <= it <= 1.0
 // rounding doesn't help a row to reach its target.
 pub fn probability(count: Int, mean: F64) -> Probability {
   logarithm = log_likelihood(count, mean) - (F64(count) + 1.0).ln_gamma()
-  (logarithm.exp() * F64(certain)).floor().to_int_clamped(0, certain)
+  parts = (logarithm.exp() * F64(certain)).floor()
+  parts.to_int(0, certain) else panic("a probability isn't from 0 to 1")
 }
 
 // The signal that makes `count` likeliest. A signal can't be negative, however low the count is.

@@ -36,7 +36,8 @@ fn columns_of(row: Row, background: F64, shown: Bands) -> List<Column> {
 }
 
 pub view ProbabilityChart() {
-  tallest = (@columns.map(column => column.best_probability).max() else 0).ceil_div(one_percent)
+  highest = @columns.map(column => column.best_probability).max() else panic("a row has no counts")
+  tallest = highest.ceil_div(one_percent)
   spacing = plot.tick_spacing(tallest, 5)
   ceiling = tallest.ceil_div(spacing) * spacing
 
