@@ -15,21 +15,37 @@ The address holds the experiment, so it can be shared.
     stet prove          # proves the claims
     stet release        # writes the site to site/dist
 
+## Open questions for the owner
+
+1. **Should a coarse grid's interval be called a limit "at 90% CL"?** It spans the tested signals, as
+   the brief asks, so it's too narrow for a signal between rows. No events on a background of 3, in
+   steps of 1, reads "0.00 ≤ μ ≤ 0.00, Upper limit, 90% CL", where the finest grid gives 0.95. At
+   the default step, a true signal of 0.24 on a background of 0.1 is caught 71% of the time. The page
+   warns that the interval could be wider, and offers to refine it. It could instead withhold the
+   label until the grid is refined.
+2. **Is zero an edge of the grid?** It's taken not to be, since no signal is lower, so an interval
+   that reaches zero is a complete upper limit. Otherwise every upper limit would be incomplete.
+3. **Should the limits match the paper's tables?** Those lengthen some intervals, so that a limit
+   never rises with the background. This page shows the plain construction, and says so. At the
+   default step, no events gives 0.50 on a background of 6, and 0.75 on one of 8.
+4. **Should a count far below the background get a warning?** No events on a background of 20 has a
+   chance of 2 in a billion, and gets an ordinary upper limit.
+5. **Should a reload keep a student's place?** It keeps the experiment, once that has stood for
+   0.3 s, but not the rows built or the slice. The address could hold those too.
+
 ## Where the brief was silent
 
-- **The grid's edge means its top.** The grid starts at zero, and no signal is lower, so an interval
-  that reaches zero is shown as a complete upper limit.
-- Two more cases are marked incomplete: when no row contains the count, and when the grid ends in a
+- An interval is also marked incomplete when no row contains the count, and when the grid ends in a
   gap, so that a row above it would contain the count again. Simulated intervals are marked by the
   same rule.
 - Counts whose ratios tie, as they do at a signal of zero, enter lowest first.
-- The limits are tested signals, so a coarse grid can give too narrow an interval. The page says so.
-- The paper's tables lengthen some intervals so that a limit never rises with the background. This
-  page shows the plain construction, and says so.
+- Percentages are rounded down to two places, or to three figures if they're under 1%.
 - The background is from 0 to 20, the count from 0 to 30, and the grid's top from 1 to 50, in steps
   from 1 to 0.01. The confidence levels are the paper's four.
-- Stepping back leaves finished rows on the belt. A change to the experiment keeps your place, and
-  a reload doesn't.
+- Stepping back leaves finished rows on the belt. A change to the experiment keeps your place.
+- A part of the address that makes no sense gets its default, with a warning.
+- The left and right arrows take steps, except in a field, on a slider, or on the table, which they
+  scroll.
 
 ## The rules, and how they're kept
 
@@ -41,25 +57,28 @@ return. Probabilities are whole parts in a trillion, rounded down, so their sums
 | A row belongs to its experiment (`row.stet`, `belt.stet`) | A belt has a row for each signal of its grid. Each count's probability and ratio are those of that signal and the belt's background. | The Poisson formulas are tested. |
 | A finished row holds at least the requested probability (`row.stet`, `belt.stet`, `construction.stet`) | Every row of a belt does, and wouldn't without its last count. The open row counts as finished just when the counts in it reach the target. | That the ranked counts are enough to fill a row is checked on every call, and tested. That each level's target matches its label is tested. |
 | Whole counts enter strictly in rank order (`ranking.stet`, `row.stet`, `construction.stet`) | Every row ranks each count up to a cutoff once, with ties lowest first. A step within a row admits or takes back exactly one, and no waiting count has a higher ratio than one that's in. | That no count past the cutoff belongs in a row is tested. |
-| Students step across rows (`construction.stet`) | Where each step lands. Stepping by a row, picking one or slicing leaves that row finished, and only a whole belt is sliced. Only starting over takes rows off. On a new belt, the open row is the nearest at or below the old one, and a finished row, finished belt or slice stays so. | Playback, which buttons are enabled, and how much of a half-built belt carries over are tested. |
+| Students step across rows (`construction.stet`) | Where each step lands. Stepping by a row, picking one or slicing leaves that row finished, and only a whole belt is sliced. No step but starting over takes rows off. On a new belt, the open row is the nearest at or below the old one, and a finished row, finished belt or slice stays so. Above the open row, a half-built belt keeps just the rows up to the signal that it had reached. | Playback and which buttons are enabled are tested. |
 | The interval spans every tested signal whose row contains the count (`interval.stet`, `conclusion.stet`) | It includes every such row, and begins and ends on one. The two numbers written are those rows' signals. | |
-| An interval that touches the edge is incomplete (`interval.stet`) | It's complete just when some row contains the count, the top row doesn't, and nor does any row above the grid before the count is out of reach. Extending the grid clears those rows, or goes to 50. | "Out of reach" is a Chernoff bound, and is tested. So is that one extension is enough, and that a grid to 50 completes every interval. |
+| An interval that touches the edge is incomplete (`interval.stet`) | It's complete just when some row contains the count, the top row doesn't, and nor does any row above the grid before the count is out of reach. Extending the grid clears those rows, or goes to 50. | "Out of reach" is a Chernoff bound that the claims share with the code, so it's only tested. So is that one extension is enough, and that a grid to 50 completes every interval. |
 | The student is told so (`conclusion.stet`) | An incomplete interval is labeled "Incomplete" and written "… to at least …", never with "≤", and its label for the chart says "incomplete". A complete one is written as limits. A count that no row contains gets no numbers. | The sentences of explanation are tested. |
 | The chart shows the belt (`belt.stet`) | The runs of cells to draw cover just the rows that contain their count. | Where they're drawn is tested. |
-| Intervals keep their promise (`coverage.stet`) | If any tested signal is the true one, the interval contains it with at least the requested probability. The long-run figure adds up just the ranked counts whose intervals do. A simulated experiment has the belt's interval and verdict for its count. | Nothing is promised for a signal between rows. That the simulated counts are Poisson is tested. |
+| Intervals keep their promise (`coverage.stet`) | If any tested signal is the true one, the interval contains it with at least the requested probability. The long-run figure adds up just the ranked counts whose intervals do. A simulated experiment has the belt's interval and verdict for its count. | A signal between rows can be caught far less often (question 1). That the simulated counts are Poisson is tested. |
 
 No proof covers a view or a handler, so it's only tested that the page gives these rules the
 student's experiment and shows their answers.
 
-- **The arithmetic** is compared with the paper's Table I and some of its intervals.
+- **The arithmetic** is compared with the paper's Table I and some of its intervals, though
+  those figures haven't been checked against a copy of it.
   `model.tests` compares every row and interval of generated and extreme experiments with a slow,
   plain construction, which shares no arithmetic with the page, ranks 200 counts in every row, and
   needs no Chernoff bound.
 - **Page tests** read back the figures, the table and the charts, and try the fields, keys,
   dragging, playback and address. `bench.tests` makes generated changes to the experiment, and
-  checks the interval after each.
-- **Checked at run time:** that a row can be filled, that a ratio is a number, that a mean is small
-  enough to rank, and that a row which a handler asks for is on the belt.
+  checks the interval after each. `plot.tests` checks that no label of the belt or a row's charts
+  covers another.
+- **Checked at run time:** that a row can be filled, that a probability is from 0 to 1, that a
+  ratio is a number, that a mean is small enough to rank, and that a row which a handler asks for is
+  on the belt.
 
 ## Parts
 
