@@ -15,29 +15,23 @@ The address holds the experiment, so it can be shared.
     stet prove          # proves the claims
     stet release        # writes the site to site/dist
 
-## Open questions for the owner
+## Rules that the brief doesn't give
 
-1. **Should a coarse grid's interval be called a limit "at 90% CL"?** It spans the tested signals, as
-   the brief asks, so it's too narrow for a signal between rows. No events on a background of 3, in
-   steps of 1, reads "0.00 ≤ μ ≤ 0.00, Upper limit, 90% CL", where the finest grid gives 0.95. At
-   the default step, a true signal of 0.24 on a background of 0.1 is caught 71% of the time. The page
-   warns that the interval could be wider, and offers to refine it. It could instead withhold the
-   label until the grid is refined.
-2. **Is zero an edge of the grid?** It's taken not to be, since no signal is lower, so an interval
-   that reaches zero is a complete upper limit. Otherwise every upper limit would be incomplete.
-3. **Should the limits match the paper's tables?** Those lengthen some intervals, so that a limit
-   never rises with the background. This page shows the plain construction, and says so. At the
-   default step, no events gives 0.50 on a background of 6, and 0.75 on one of 8.
-4. **Should a count far below the background get a warning?** No events on a background of 20 has a
-   chance of 2 in a billion, and gets an ordinary upper limit.
-5. **Should a reload keep a student's place?** It keeps the experiment, once that has stood for
-   0.3 s, but not the rows built or the slice. The address could hold those too.
-
-## Where the brief was silent
-
-- An interval is also marked incomplete when no row contains the count, and when the grid ends in a
-  gap, so that a row above it would contain the count again. Simulated intervals are marked by the
-  same rule.
+- **Only a final interval is fit to quote.** An interval is written with "≤", and called an upper
+  limit or two-sided at a confidence level, just when it's complete and in steps of 0.01.
+- **A complete interval on a coarser step is provisional,** even where refining wouldn't move it,
+  since the confidence level holds only for the signals tested. It's written "0.00 to 0.75 on this
+  grid", and its badge has no confidence level. An incomplete interval is never called provisional.
+- **A count far below the background gets a warning.** A sliced result has it just when background
+  alone gives that count or fewer less than 1% of the time. It depends on neither the confidence
+  level nor the grid, and never changes the interval or its badge.
+- Zero isn't an edge of the grid, since no signal is lower. An interval that reaches it can be
+  complete.
+- A grid that ends in a gap is incomplete, since a row above it would contain the count again. So is
+  one where no row contains the count. Simulated intervals are marked by the same rule.
+- The limits are those of the plain construction. They aren't lengthened as in the paper's tables,
+  so one can rise with the background.
+- A reload keeps the experiment, once that has stood for 0.3 s, and not the student's place.
 - Counts whose ratios tie, as they do at a signal of zero, enter lowest first.
 - Percentages are rounded down to two places, or to three figures if they're under 1%.
 - The background is from 0 to 20, the count from 0 to 30, and the grid's top from 1 to 50, in steps
@@ -62,7 +56,7 @@ return. Probabilities are whole parts in a trillion, rounded down, so their sums
 | An interval that touches the edge is incomplete (`interval.stet`) | It's complete just when some row contains the count, the top row doesn't, and nor does any row above the grid before the count is out of reach. Extending the grid clears those rows, or goes to 50. | "Out of reach" is a Chernoff bound that the claims share with the code, so it's only tested. So is that one extension is enough, and that a grid to 50 completes every interval. |
 | The student is told so (`conclusion.stet`) | An incomplete interval is labeled "Incomplete" and written "… to at least …", never with "≤", and its label for the chart says "incomplete". A complete one is written as limits. A count that no row contains gets no numbers. | The sentences of explanation are tested. |
 | The chart shows the belt (`belt.stet`) | The runs of cells to draw cover just the rows that contain their count. | Where they're drawn is tested. |
-| Intervals keep their promise (`coverage.stet`) | If any tested signal is the true one, the interval contains it with at least the requested probability. The long-run figure adds up just the ranked counts whose intervals do. A simulated experiment has the belt's interval and verdict for its count. | A signal between rows can be caught far less often (question 1). That the simulated counts are Poisson is tested. |
+| Intervals keep their promise (`coverage.stet`) | If any tested signal is the true one, the interval contains it with at least the requested probability. The long-run figure adds up just the ranked counts whose intervals do. A simulated experiment has the belt's interval and verdict for its count. | A signal between rows can be caught far less often, which is why a coarse grid's interval is provisional. That the simulated counts are Poisson is tested. |
 
 No proof covers a view or a handler, so it's only tested that the page gives these rules the
 student's experiment and shows their answers.
