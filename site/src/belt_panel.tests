@@ -112,3 +112,13 @@ test "a count far below the background isn't said to be explained by it" {
   tab.press("s")
   expect tab.has_text(css(".explanation"), "The row for no signal accepts 0 events")
 }
+
+test "a coarse grid's interval isn't offered as a limit until it's refined" {
+  tab = open_tab("/?observed=0&step=whole")
+  tab.press("s")
+  expect conclusion_of(tab) == ["0.00 to 0.00 on this grid", "Provisional upper limit"]
+  tab.type("In steps of", "0.05")
+  expect conclusion_of(tab) == ["0.00 to 0.95 on this grid", "Provisional upper limit"]
+  tab.click("Refine to 0.01")
+  expect conclusion_of(tab) == ["0.00 ≤ μ ≤ 0.95", "Upper limit, 90% CL"]
+}
