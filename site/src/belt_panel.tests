@@ -1,5 +1,6 @@
 import test_tabs { BrowserTab, css, open_tab }
 import ./reading { belt_cells, enter, measure, overprinted }
+import ./setup { Confidence, Step }
 
 with test_tabs
 
@@ -121,4 +122,26 @@ test "a coarse grid's interval isn't offered as a limit until it's refined" {
   expect conclusion_of(tab) == ["0.00 to 0.95 on this grid", "Provisional upper limit"]
   tab.click("Refine to 0.01")
   expect conclusion_of(tab) == ["0.00 ≤ μ ≤ 0.95", "Upper limit, 90% CL"]
+}
+
+test "a result is fit to quote just when it's complete and in steps of 0.01" {
+  (step, confidence) = (Step.all[each(0..6)], each(Confidence.cl68, :cl99))
+  tab = open_tab("/?background=0.5&top=14&step={step.name}&confidence={confidence.name}")
+  tab.press("s")
+
+  // At either level, these give an upper limit, a two-sided interval, one cut off, and a miss.
+  for (observed, is_complete) in [(0, true), (5, true), (14, false), (30, false)] {
+    tab.type("Slide the observation", "{observed}")
+    (is_final, is_provisional) =
+      (is_complete and step == :hundredth, is_complete and step != :hundredth)
+    expect tab.has_text(css("#result"), "≤") == is_final
+    expect tab.has_text(css("#result"), " CL") == not is_provisional
+    expect tab.has_text(css("#limits"), "on this grid") == is_provisional
+    expect tab.has_text(css("#verdict"), "Provisional") == is_provisional
+    expect tab.has_text(css("#verdict"), "Incomplete, {confidence.label} CL") == not is_complete
+    expect tab.is_visible(css("#verdict.provisional")) == is_provisional
+    expect tab.has_text(css("#result"), "holds only for the signals tested") == is_provisional
+    expect tab.has_text(css("#result"), "refine before quoting") == is_provisional
+    expect tab.is_visible("Refine to 0.01") == is_provisional
+  }
 }

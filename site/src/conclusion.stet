@@ -1,6 +1,7 @@
 // Puts a slice of the belt into words.
 import ./belt { Belt }
 import ./interval { Interval, Verdict }
+import ./row { Signal }
 
 pub table label(verdict: Verdict) -> Str {
   :upper_limit                    => "Upper limit"
@@ -90,4 +91,27 @@ pub proof fn a_miss_gives_no_numbers(belt: Belt, observed: Int) {
   spec verdict = interval.judge(belt, observed)
   claim label(verdict) == "Incomplete"
   claim limits(belt, interval.slice(belt, observed), verdict) == "No interval yet"
+}
+
+// A quoted limit rules out every signal beyond it. So none that the page can write, up to the grid's
+// top, is ruled out unless it has a row of its own, and that row rejects the count.
+pub proof fn a_limit_rules_out_no_untested_signal(
+  belt: Belt,
+  observed: Int,
+  span: Interval,
+  signal: Signal,
+) {
+  require spans(span, belt, observed)
+  require 0 <= signal.units <= belt.grid.top * 100
+  require signal < belt.rows[span.first].signal or signal > belt.rows[span.last].signal
+
+  claim if interval.judge(belt, observed) returns verdict {
+    if limits(belt, interval.slice(belt, observed), verdict) returns text {
+      if text.contains("≤") {
+        signal.units < belt.rows.size
+          and belt.rows[signal.units].signal == signal
+          and not belt.rows[signal.units].contains(observed)
+      }
+    }
+  }
 }
