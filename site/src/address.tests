@@ -20,7 +20,7 @@ test "the experiment outlasts a reload" {
 test "the parts of an address that make no sense are ignored" {
   tab = open_tab("/?background=-4&observed=6&confidence=sure&top=9999&step=0")
   tab.click("Finish and slice")
-  expect tab.texts(css("#limits, #stacked")) == ["49 of 49 rows", "0.25 ≤ μ ≤ 8.25"]
+  expect tab.texts(css("#limits, #stacked")) == ["49 of 49 rows", "0.25 to 8.25 on this grid"]
 }
 
 test "the smallest belt opens partly built too" {

@@ -31,12 +31,17 @@ view Invitation() {
 
 view Conclusion() {
   <p id="limits">{conclusion.limits(bench.work.belt, bench.found, bench.verdict)}</p>
-  <span id="verdict" class="badge" class.warning={not bench.verdict.is_complete}>
-    "{conclusion.label(bench.verdict)}, {bench.work.belt.confidence.label} CL"
+  <span
+    id="verdict"
+    class="badge"
+    class.warning={not bench.verdict.is_complete}
+    class.provisional={bench.verdict.is_provisional}
+  >
+    {conclusion.badge(bench.verdict, bench.work.belt.confidence)}
   </span>
   if not bench.verdict.is_complete {
     <button class="small slice end" on.click={bench.extend_grid()}>"Extend the grid"</button>
-  } else if bench.work.belt.grid.step != :hundredth {
+  } else if bench.verdict.is_provisional {
     <button
       class="small end"
       on.click={bench.set_grid(Grid { ..bench.work.belt.grid, step: :hundredth })}
@@ -47,7 +52,9 @@ view Conclusion() {
   <p class="explanation">
     {conclusion.explain(bench.verdict, bench.observed)}
     if bench.verdict.is_complete and bench.found is some(span) {
-      <span class="muted">" {conclusion.caveats(bench.work.belt, bench.observed, span)}"</span>
+      <span class.muted={not bench.verdict.is_provisional}>
+        " {conclusion.caveats(bench.work.belt, bench.observed, span, bench.verdict)}"
+      </span>
     }
   </p>
 }

@@ -11,7 +11,7 @@ test "slicing finishes the belt and gives an upper limit, which a finer grid sha
   expect conclusion_of(tab).is_empty()
   tab.click("Finish and slice")
   expect tab.texts(css("#stacked")) == ["49 of 49 rows"]
-  expect conclusion_of(tab) == ["0.00 ≤ μ ≤ 5.50", "Upper limit, 90% CL"]
+  expect conclusion_of(tab) == ["0.00 to 5.50 on this grid", "Provisional upper limit"]
   tab.click("Refine to 0.01")
   expect conclusion_of(tab) == ["0.00 ≤ μ ≤ 5.59", "Upper limit, 90% CL"]
   tab.click("Start over")
@@ -22,7 +22,7 @@ test "the slice follows the observation, in words and on the chart" {
   tab = open_tab("/")
   tab.click("Finish and slice")
   tab.type("Slide the observation", "6")
-  expect conclusion_of(tab) == ["0.25 ≤ μ ≤ 8.25", "Two-sided, 90% CL"]
+  expect conclusion_of(tab) == ["0.25 to 8.25 on this grid", "Provisional two-sided"]
   expect belt_cells(tab, ".sliced", 23.0, 49.0) == [(6, 1, 33)]
   expect tab.texts(css("#belt .limit")) == ["0.25", "8.25"]
   expect measure(tab, "#belt .span", "y1", 49.0).is_near(49.0 - 33.5, 0.001)
@@ -37,7 +37,7 @@ test "an interval at the grid's edge is incomplete until the grid is extended" {
   expect conclusion_of(tab) == ["2.75 to at least 12.00", "Incomplete, 90% CL"]
   expect tab.texts(css("#belt .limit")) == ["2.75", "12.00 ↑ incomplete"]
   tab.click("Extend the grid")
-  expect conclusion_of(tab) == ["2.75 ≤ μ ≤ 13.50", "Two-sided, 90% CL"]
+  expect conclusion_of(tab) == ["2.75 to 13.50 on this grid", "Provisional two-sided"]
   expect tab.value("Signals up to") == "15"
 }
 
@@ -48,7 +48,7 @@ test "a count that misses the belt is incomplete too" {
   tab.click("Slice the belt")
   expect conclusion_of(tab) == ["No interval yet", "Incomplete, 90% CL"]
   tab.click("Extend the grid")
-  expect conclusion_of(tab) == ["2.75 ≤ μ ≤ 13.50", "Two-sided, 90% CL"]
+  expect conclusion_of(tab) == ["2.75 to 13.50 on this grid", "Provisional two-sided"]
 }
 
 test "a gap is drawn, spanned and explained, and a grid that ends in it is incomplete" {
@@ -62,7 +62,7 @@ test "a gap is drawn, spanned and explained, and a grid that ends in it is incom
   expect tab.has_text(css("#result"), "The grid ends in a gap")
 
   tab.click("Extend the grid")
-  expect conclusion_of(tab) == ["0.00 ≤ μ ≤ 1.15", "Upper limit, 90% CL"]
+  expect conclusion_of(tab) == ["0.00 to 1.15 on this grid", "Provisional upper limit"]
   expect tab.has_text(css("#result"), "It spans a gap of 5 rows")
   expect belt_cells(tab, ".sliced", 11.0, 61.0) == [(0, 0, 16), (0, 22, 23)]
 }
@@ -71,6 +71,8 @@ test "the badge, the chart, the explanation and the offer all agree with each ve
   (query, chart, explanation, is_complete) = each(
     ("observed=4", "5.50", "The row for no signal accepts 4 events", true),
     ("observed=6", "8.25", "The row for no signal doesn’t accept 6 events", true),
+    ("observed=4&step=hundredth", "5.59", "The row for no signal accepts 4 events", true),
+    ("observed=6&step=hundredth", "8.46", "The row for no signal doesn’t accept 6 events", true),
     ("observed=10", "12.00 ↑ incomplete", "The top row still accepts 10 events", false),
     ("observed=4&top=2", "2.00 ↑ incomplete", "The top row still accepts 4 events", false),
     ("background=2.5&observed=0&top=1&step=twentieth", "0.80 ↑ incomplete", "ends in a gap", false),
@@ -83,8 +85,10 @@ test "the badge, the chart, the explanation and the offer all agree with each ve
   expect tab.has_text(css("#verdict"), "Incomplete") == not is_complete
   expect tab.is_visible(css("#verdict.warning")) == not is_complete
   expect tab.is_visible("Extend the grid") == not is_complete
-  expect tab.has_text(css("#result"), "≤") == is_complete
-  expect tab.has_text(css("#result"), "Signals between the rows weren’t tested") == is_complete
+  is_final = is_complete and query.contains("step=hundredth")
+  expect tab.has_text(css("#result"), "≤") == is_final
+  expect tab.has_text(css("#result"), "Signals between the rows weren’t tested") == is_final
+  expect tab.has_text(css("#result"), "refine before quoting") == (is_complete and not is_final)
   expect not tab.has_text(css("#result"), "It spans a gap")
 }
 
@@ -122,6 +126,22 @@ test "a coarse grid's interval isn't offered as a limit until it's refined" {
   expect conclusion_of(tab) == ["0.00 to 0.95 on this grid", "Provisional upper limit"]
   tab.click("Refine to 0.01")
   expect conclusion_of(tab) == ["0.00 ≤ μ ≤ 0.95", "Upper limit, 90% CL"]
+}
+
+test "refining makes a two-sided interval final" {
+  tab = open_tab("/?background=1&observed=3")
+  tab.press("s")
+  expect conclusion_of(tab) == ["0.25 to 6.25 on this grid", "Provisional two-sided"]
+  tab.click("Refine to 0.01")
+  expect conclusion_of(tab) == ["0.11 ≤ μ ≤ 6.42", "Two-sided, 90% CL"]
+}
+
+test "refining can show that a provisional interval's grid ends in a gap" {
+  tab = open_tab("/?background=2.5&observed=0&top=1")
+  tab.press("s")
+  expect conclusion_of(tab) == ["0.00 to 0.75 on this grid", "Provisional upper limit"]
+  tab.click("Refine to 0.01")
+  expect conclusion_of(tab) == ["0.00 to at least 0.84", "Incomplete, 90% CL"]
 }
 
 test "a result is fit to quote just when it's complete and in steps of 0.01" {

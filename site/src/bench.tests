@@ -59,7 +59,7 @@ fn expect_conclusion(tab: BrowserTab, asked: Experiment) {
   expect tab.texts(css("#stacked, #limits, #verdict")) == [
     "{fresh.rows.size} of {fresh.rows.size} rows",
     conclusion.limits(fresh, span, judged),
-    "{conclusion.label(judged)}, {asked.confidence.label} CL",
+    conclusion.badge(judged, asked.confidence),
   ]
 }
 

@@ -2,19 +2,25 @@
 import ./belt { Belt }
 import ./interval { Interval, Verdict }
 import ./row { Signal }
+import ./setup { Confidence }
 
-pub table label(verdict: Verdict) -> Str {
-  :upper_limit                    => "Upper limit"
-  :two_sided                      => "Two-sided"
-  :cut_off or :resumes or :missed => "Incomplete"
+pub fn badge(verdict: Verdict, confidence: Confidence) -> Text {
+  match verdict {
+    :upper_limit => "Upper limit, {confidence.label} CL"
+    :two_sided => "Two-sided, {confidence.label} CL"
+    :provisional_upper_limit => "Provisional upper limit"
+    :provisional_two_sided => "Provisional two-sided"
+    :cut_off | :resumes | :missed => "Incomplete, {confidence.label} CL"
+  }
 }
 
-// An incomplete interval isn't written as a limit, which someone might quote.
+// An incomplete or provisional interval isn't written as a limit, which someone might quote.
 pub fn limits(belt: Belt, found: Interval?, verdict: Verdict) -> Text {
-  claim result.contains("≤") == (found is not none and verdict.is_complete)
+  claim result.contains("≤") == (found is not none and verdict is :upper_limit | :two_sided)
 
   span = found else return "No interval yet"
   (lower, upper) = (belt.rows[span.first].signal, belt.rows[span.last].signal)
+  if verdict.is_provisional { return "{lower} to {upper} on this grid" }
   if verdict.is_complete { "{lower} ≤ μ ≤ {upper}" } else { "{lower} to at least {upper}" }
 }
 
@@ -27,8 +33,9 @@ pub fn upper_label(belt: Belt, span: Interval, verdict: Verdict) -> Text {
 pub fn explain(verdict: Verdict, observed: Int) -> Text {
   seen = observed.with_noun("event", "events")
   match verdict {
-    :upper_limit => "The row for no signal accepts {seen}, so the interval reaches zero."
-    :two_sided => "The row for no signal doesn’t accept {seen}, so zero is left out. A discovery takes a stricter test."
+    :upper_limit | :provisional_upper_limit =>
+      "The row for no signal accepts {seen}, so the interval reaches zero."
+    :two_sided | :provisional_two_sided => "The row for no signal doesn’t accept {seen}, so zero is left out. A discovery takes a stricter test."
     :cut_off => "The top row still accepts {seen}. That’s the edge of the grid, and not a limit."
     :resumes => "The grid ends in a gap: a row above its top would accept {seen} again."
     :missed =>
@@ -37,9 +44,14 @@ pub fn explain(verdict: Verdict, observed: Int) -> Text {
 }
 
 // The ways in which the grid shows through in an interval.
-pub fn caveats(belt: Belt, observed: Int, span: Interval) -> Text {
+pub fn caveats(belt: Belt, observed: Int, span: Interval, verdict: Verdict) -> Text {
   gaps = belt.rows[span.first..span.last].count(row => not row.contains(observed))
-  untested = "Signals between the rows weren’t tested, and could widen it."
+  untested = if verdict.is_provisional {
+    "The confidence level holds only for the signals tested, so refine before quoting."
+  } else {
+    "Signals between the rows weren’t tested, and could widen it."
+  }
+
   if gaps == 0 { return untested }
   "It spans a gap of {gaps.with_noun("row", "rows")} without this count. {untested}"
 }
@@ -54,7 +66,7 @@ spec fn spans(span: Interval, belt: Belt, count: Int) -> Bool {
     }
 }
 
-// These three go all the way from a belt's rows to the words that a student reads.
+// These four go all the way from a belt's rows to the words that a student reads.
 pub proof fn an_incomplete_interval_says_so(belt: Belt, observed: Int, span: Interval) {
   require spans(span, belt, observed)
   require span.last == belt.rows.size - 1 or interval.is_accepted_above(belt, observed)
@@ -62,7 +74,9 @@ pub proof fn an_incomplete_interval_says_so(belt: Belt, observed: Int, span: Int
   spec lower = belt.rows[span.first].signal
   spec upper = belt.rows[span.last].signal
   claim if interval.judge(belt, observed) returns verdict {
-    label(verdict) == "Incomplete"
+    (if badge(verdict, belt.confidence) returns text {
+      text == "Incomplete, {belt.confidence.label} CL"
+    })
       and (if limits(belt, interval.slice(belt, observed), verdict) returns text {
         text == "{lower} to at least {upper}"
       })
@@ -70,14 +84,40 @@ pub proof fn an_incomplete_interval_says_so(belt: Belt, observed: Int, span: Int
   }
 }
 
-pub proof fn a_complete_interval_is_written_as_limits(belt: Belt, observed: Int, span: Interval) {
+pub proof fn a_provisional_interval_says_so(belt: Belt, observed: Int, span: Interval) {
   require spans(span, belt, observed)
   require span.last < belt.rows.size - 1 and not interval.is_accepted_above(belt, observed)
+  require belt.grid.step.size != 0.01
 
   spec lower = belt.rows[span.first].signal
   spec upper = belt.rows[span.last].signal
   claim if interval.judge(belt, observed) returns verdict {
-    label(verdict) == (if span.first == 0 { "Upper limit" } else { "Two-sided" })
+    (if badge(verdict, belt.confidence) returns text {
+      text == (if span.first == 0 { "Provisional upper limit" } else { "Provisional two-sided" })
+    })
+      and (if limits(belt, interval.slice(belt, observed), verdict) returns text {
+        text == "{lower} to {upper} on this grid"
+      })
+      and (if upper_label(belt, span, verdict) returns text { text == "{upper}" })
+  }
+}
+
+pub proof fn a_final_interval_is_written_as_limits(belt: Belt, observed: Int, span: Interval) {
+  require spans(span, belt, observed)
+  require span.last < belt.rows.size - 1 and not interval.is_accepted_above(belt, observed)
+  require belt.grid.step.size == 0.01
+
+  spec lower = belt.rows[span.first].signal
+  spec upper = belt.rows[span.last].signal
+  claim if interval.judge(belt, observed) returns verdict {
+    (if badge(verdict, belt.confidence) returns text {
+      text
+        == if span.first == 0 {
+          "Upper limit, {belt.confidence.label} CL"
+        } else {
+          "Two-sided, {belt.confidence.label} CL"
+        }
+    })
       and (if limits(belt, interval.slice(belt, observed), verdict) returns text {
         text == "{lower} ≤ μ ≤ {upper}"
       })
@@ -89,12 +129,12 @@ pub proof fn a_miss_gives_no_numbers(belt: Belt, observed: Int) {
   require every row in belt.rows { not row.contains(observed) }
 
   spec verdict = interval.judge(belt, observed)
-  claim label(verdict) == "Incomplete"
+  claim badge(verdict, belt.confidence) == "Incomplete, {belt.confidence.label} CL"
   claim limits(belt, interval.slice(belt, observed), verdict) == "No interval yet"
 }
 
-// A quoted limit rules out every signal beyond it. So none that the page can write, up to the grid's
-// top, is ruled out unless it has a row of its own, and that row rejects the count.
+// A quoted limit rules out every signal beyond it. So none that the page can write, up to the
+// grid's top, is ruled out unless it has a row of its own, and that row rejects the count.
 pub proof fn a_limit_rules_out_no_untested_signal(
   belt: Belt,
   observed: Int,

@@ -41,7 +41,7 @@ test "playing builds the belt and slices it, and can be played again" {
   wait(600ms)
   expect place(tab) == ("5.00", 7)
   wait(12s)
-  expect tab.texts(css("#limits")) == ["0.00 ≤ μ ≤ 5.50"]
+  expect tab.texts(css("#limits")) == ["0.00 to 5.50 on this grid"]
   tab.click("Replay")
   expect place(tab) == ("0.00", 1) and not tab.is_visible(css("#limits"))
 }

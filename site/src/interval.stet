@@ -34,15 +34,18 @@ pub fn slice(belt: Belt, observed: Int) -> Interval? {
 }
 
 // What a slice amounts to.
+// - The provisional ones: it's complete, but the grid is too coarse for it to be quoted.
 // - `cut_off`: the interval touches the top of the grid.
 // - `resumes`: it stops short of the top, but only in a gap, and a higher row has the count again.
 // - `missed`: no row of the grid has the count.
-pub table Verdict | is_complete: Bool {
-  upper_limit     | true
-  two_sided       | true
-  cut_off         | false
-  resumes         | false
-  missed          | false
+pub table Verdict         | is_complete: Bool | is_provisional: Bool {
+  upper_limit             | true              | false
+  two_sided               | true              | false
+  provisional_upper_limit | true              | true
+  provisional_two_sided   | true              | true
+  cut_off                 | false             | false
+  resumes                 | false             | false
+  missed                  | false             | false
 }
 
 // Whether the row at `at` would contain the count, if the grid went that high.
@@ -69,8 +72,8 @@ pub fn judge(belt: Belt, observed: Int) -> Verdict {
   claim if belt.rows[belt.rows.size - 1].contains(observed) { not result.is_complete }
 
   // Nobody is told that they've ruled out zero when background alone accepts their count.
-  claim if result == :two_sided { not belt.rows[0].contains(observed) }
-  claim if result == :upper_limit { belt.rows[0].contains(observed) }
+  claim if result is :two_sided | :provisional_two_sided { not belt.rows[0].contains(observed) }
+  claim if result is :upper_limit | :provisional_upper_limit { belt.rows[0].contains(observed) }
   claim (result == :cut_off) == belt.rows[belt.rows.size - 1].contains(observed)
 
   // An interval that stops short of the top is complete, unless a higher row has the count again.
@@ -80,10 +83,17 @@ pub fn judge(belt: Belt, observed: Int) -> Verdict {
   claim (result == :resumes) == (stops_short and is_accepted_above(belt, observed))
   claim (result == :missed) == not is_on_grid
 
+  // It's provisional on any step coarser than 0.01, even where refining wouldn't move it.
+  claim result.is_provisional == (result.is_complete and belt.grid.step.size > 0.01)
+
   found = slice(belt, observed) else return :missed
   if found.touches_edge { return :cut_off }
   if highest_signal_above(belt, observed) is not none { return :resumes }
-  if found.first == 0 { :upper_limit } else { :two_sided }
+  if belt.grid.step == :hundredth {
+    if found.first == 0 { :upper_limit } else { :two_sided }
+  } else {
+    if found.first == 0 { :provisional_upper_limit } else { :provisional_two_sided }
+  }
 }
 
 // A taller grid, whose top is clear of every row that has the count.

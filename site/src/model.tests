@@ -52,7 +52,8 @@ fn plain_limits(rows: [PlainRow], grid: Grid, observed: Int) -> Text {
   if tested.is_empty() { return "No interval yet" }
   (lower, upper) = (tested[0], tested[tested.size - 1])
   is_complete = signals.all(signal => signal.units < grid.top * 100)
-  if is_complete { "{lower} ≤ μ ≤ {upper}" } else { "{lower} to at least {upper}" }
+  if not is_complete { return "{lower} to at least {upper}" }
+  if grid.step.size > 0.01 { "{lower} to {upper} on this grid" } else { "{lower} ≤ μ ≤ {upper}" }
 }
 
 fn compare(background: Background, confidence: Confidence, grid: Grid) {
