@@ -9,7 +9,8 @@
 
 .question { flex: 1 1 14rem }
 .question strong { display: block }
-.explanation { flex-basis: 100% }
+.explanation, #warning { flex-basis: 100% }
+#warning { padding: 0.3rem 0.6rem }
 .end { margin-left: auto }
 
 button { background: var(--card) }

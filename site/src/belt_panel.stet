@@ -57,4 +57,7 @@ view Conclusion() {
       </span>
     }
   </p>
+  if conclusion.warning(bench.work.belt.background, bench.observed) is some(warning) {
+    <p id="warning" class="alert warning">{warning}</p>
+  }
 }

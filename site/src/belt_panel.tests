@@ -1,10 +1,15 @@
-import test_tabs { BrowserTab, css, open_tab }
-import ./reading { belt_cells, enter, measure, overprinted }
+import test_tabs { BrowserTab, css, open_tab, wait }
+import ./reading { belt_cells, encloses, enter, measure, overprinted }
 import ./setup { Confidence, Step }
 
 with test_tabs
 
-fn conclusion_of(tab: BrowserTab) -> List<Text> { tab.texts(css("#limits, #verdict")) }
+fn conclusion_of(tab: BrowserTab) -> List<Text> { tab.texts(css("#limits, #verdict, #warning")) }
+
+fn warning_of(chance: Str) -> Text {
+  "Background alone gives a count this low only {chance} of the time. "
+    + "Check the background before you trust this interval."
+}
 
 test "slicing finishes the belt and gives an upper limit, which a finer grid sharpens" {
   tab = open_tab("/")
@@ -121,6 +126,8 @@ test "a count far below the background isn't said to be explained by it" {
 test "a coarse grid's interval isn't offered as a limit until it's refined" {
   tab = open_tab("/?observed=0&step=whole")
   tab.press("s")
+
+  // No events have a chance of 4.97% here, so there's no warning.
   expect conclusion_of(tab) == ["0.00 to 0.00 on this grid", "Provisional upper limit"]
   tab.type("In steps of", "0.05")
   expect conclusion_of(tab) == ["0.00 to 0.95 on this grid", "Provisional upper limit"]
@@ -164,4 +171,49 @@ test "a result is fit to quote just when it's complete and in steps of 0.01" {
     expect tab.has_text(css("#result"), "refine before quoting") == is_provisional
     expect tab.is_visible("Refine to 0.01") == is_provisional
   }
+}
+
+test "a count far below the background is warned of, once the belt is sliced" {
+  tab = open_tab("/?background=20&observed=0&step=hundredth")
+  expect conclusion_of(tab).is_empty()
+  tab.press("s")
+  expect conclusion_of(tab)
+    == ["0.00 ≤ μ ≤ 0.83", "Upper limit, 90% CL", warning_of("0.000000206%")]
+}
+
+test "the warning follows the count, and goes by the chance of that many or fewer" {
+  tab = open_tab("/?background=10&observed=2")
+  tab.press("s")
+  expect conclusion_of(tab)
+    == ["0.00 to 0.75 on this grid", "Provisional upper limit", warning_of("0.276%")]
+
+  // Exactly three has a chance of 0.756%, and three or fewer has 1.03%.
+  enter(tab, "Events observed", "3")
+  expect conclusion_of(tab) == ["0.00 to 0.75 on this grid", "Provisional upper limit"]
+}
+
+test "the warning follows the background" {
+  tab = open_tab("/?background=4.6&observed=0")
+  tab.press("s")
+  expect conclusion_of(tab) == ["0.00 to 0.50 on this grid", "Provisional upper limit"]
+  enter(tab, "Expected background", "4.61")
+  expect conclusion_of(tab)
+    == ["0.00 to 0.50 on this grid", "Provisional upper limit", warning_of("0.995%")]
+}
+
+test "an incomplete result has the warning too, and a phone shows all of it" {
+  tab = open_tab("/?background=10&observed=2&confidence=cl99&top=1")
+  tab.resize(each(320, 390), 640)
+  tab.press("s")
+  expect conclusion_of(tab) == ["0.00 to at least 1.00", "Incomplete, 99% CL", warning_of("0.276%")]
+  expect not tab.overflows_horizontally(css("html, #result, #result > *"))
+  for part in tab.bounding_boxes(css("#result > *")) {
+    expect encloses(tab.bounding_box(css("#result")), part)
+  }
+
+  // The steps float over the page, so the result has to scroll clear of them.
+  tab.scroll_by(css("h1"), 0.0, tab.bounding_box(css("#result")).y - 100.0)
+  wait(1s)
+  result = tab.bounding_box(css("#result"))
+  expect 0.0 <= result.y and result.y + result.height <= tab.bounding_box(css(".controls")).y
 }

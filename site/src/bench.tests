@@ -61,6 +61,7 @@ fn expect_conclusion(tab: BrowserTab, asked: Experiment) {
     conclusion.limits(fresh, span, judged),
     conclusion.badge(judged, asked.confidence),
   ]
+  expect tab.texts(css("#warning")).first() == conclusion.warning(asked.background, asked.observed)
 }
 
 fn follow(changes: [Change]) {

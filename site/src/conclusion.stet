@@ -1,8 +1,10 @@
 // Puts a slice of the belt into words.
 import ./belt { Belt }
 import ./interval { Interval, Verdict }
+import ./poisson { one_percent }
 import ./row { Signal }
-import ./setup { Confidence }
+import ./setup { Background, Confidence, Observed }
+import ./wording { percentage }
 
 pub fn badge(verdict: Verdict, confidence: Confidence) -> Text {
   match verdict {
@@ -54,6 +56,17 @@ pub fn caveats(belt: Belt, observed: Int, span: Interval, verdict: Verdict) -> T
 
   if gaps == 0 { return untested }
   "It spans a gap of {gaps.with_noun("row", "rows")} without this count. {untested}"
+}
+
+// A count far below the background gives a tight limit, but more likely means a wrong background.
+pub fn warning(background: Background, observed: Observed) -> Text? {
+  claim (result is not none)
+    == (poisson.probability_at_most(observed, background) * 100 < poisson.certain)
+
+  chance = poisson.probability_at_most(observed, background)
+  if chance >= one_percent { return none }
+  "Background alone gives a count this low only {percentage(chance)} of the time. "
+    + "Check the background before you trust this interval."
 }
 
 // Whether `span` runs from the lowest row that contains the count to the highest.

@@ -4,6 +4,7 @@
 import ./belt { Belt }
 import ./conclusion
 import ./interval
+import ./reading
 import ./setup { Background, Confidence, Grid, Step, Top }
 
 const counts = 200
@@ -73,6 +74,22 @@ fn compare(background: Background, confidence: Confidence, grid: Grid) {
   }
 }
 
+fn plain_at_most(observed: Int, background: F64) -> F64 {
+  chances(background)[..observed + 1].sum()
+}
+
+fn compare_warnings(background: Background) {
+  for observed in 0..=setup.max_observed {
+    (warning, chance) =
+      (conclusion.warning(background, observed), plain_at_most(observed, background))
+    expect (warning is not none) == (chance < 0.01)
+    said = warning else continue
+    figure =
+      said.words().list().first_where(word => word.ends_with("%")) else panic("it has no figure")
+    expect 0.99 * chance <= reading.figure(figure) / 100.0 <= chance
+  }
+}
+
 test "every row and interval agrees with the plain model" (
   background: Thousandths,
   confidence: Confidence,
@@ -88,4 +105,25 @@ test "so do those of the most extreme backgrounds, on the shortest and tallest g
 
 test "so do those of a grid that ends in a gap, at each step" {
   compare(2.5, :cl90, Grid { top: 1, step: Step.all[each(0..6)] })
+}
+
+test "every warning and its figure agree with the plain model" (background: Thousandths) {
+  compare_warnings(F64(background) / 1000.0)
+}
+
+test "so do those of the most extreme backgrounds" {
+  compare_warnings(each(0.0, 5e-324, 1e-9, 19.999, 20.0))
+}
+
+// Ten events are too many to be warned of on any background.
+test "each count's warning begins just where its chance falls under 1%" {
+  observed = each(0..10)
+  var quiet = 0.0, warned = setup.max_background
+  while warned - quiet > 1e-12 {
+    middle = (quiet + warned) / 2.0
+    if plain_at_most(observed, middle) < 0.01 { warned = middle } else { quiet = middle }
+  }
+
+  expect conclusion.warning(quiet - 1e-12, observed) is none
+  expect conclusion.warning(warned + 1e-12, observed)?.contains("only 0.999% of") == true
 }

@@ -9,10 +9,14 @@ pub type Ratio = F64 where 0.0 <= it <= 1.0
 
 // The probability of seeing `count` events when `mean` are expected. It's rounded down, so that
 // rounding doesn't help a row to reach its target.
-pub fn probability(count: Int, mean: F64) -> Probability {
-  logarithm = log_likelihood(count, mean) - (F64(count) + 1.0).ln_gamma()
-  parts = (logarithm.exp() * F64(certain)).floor()
-  parts.to_int(0, certain) else panic("a probability isn't from 0 to 1")
+pub fn probability(count: Int, mean: F64) -> Probability { rounded_down(chance(count, mean)) }
+
+// The probability of `count` events or fewer. Only the sum is rounded, so that rounding can't take
+// it below a round figure such as 1%.
+pub fn probability_at_most(count: Int, mean: F64) -> Probability {
+  var sum = 0.0
+  for fewer in 0..=count { sum += chance(fewer, mean) }
+  rounded_down(sum)
 }
 
 // The signal that makes `count` likeliest. A signal can't be negative, however low the count is.
@@ -29,6 +33,14 @@ pub fn likelihood_ratio(count: Int, signal: F64, background: F64) -> Ratio {
 
   // When the trial signal is the best one, rounding can put it a hair ahead of itself.
   Ratio.of(min(trial - best, 0.0).exp()) else panic("a likelihood ratio isn't a number")
+}
+
+fn chance(count: Int, mean: F64) -> F64 {
+  (log_likelihood(count, mean) - (F64(count) + 1.0).ln_gamma()).exp()
+}
+
+fn rounded_down(fraction: F64) -> Probability {
+  (fraction * F64(certain)).floor().to_int(0, certain) else panic("a probability isn't from 0 to 1")
 }
 
 fn best_mean(count: Int, background: F64) -> F64 { max(F64(count), background) }

@@ -1,5 +1,5 @@
 // Helpers for the page tests, mostly for reading the charts back in their own units.
-import test_tabs { BrowserTab, css }
+import test_tabs { BoundingBox, BrowserTab, css }
 
 // An attribute such as x="12.5%", for an axis that's `span` units long.
 pub fn measure(tab: BrowserTab, selector: Str, name: Str, span: F64) -> F64 {
@@ -34,6 +34,13 @@ pub fn overprinted(tab: BrowserTab, selector: Str) -> List<(Text, Text)> {
   }
 
   pairs
+}
+
+pub fn encloses(outer: BoundingBox, inner: BoundingBox) -> Bool {
+  outer.x <= inner.x
+    and inner.x + inner.width <= outer.x + outer.width
+    and outer.y <= inner.y
+    and inner.y + inner.height <= outer.y + outer.height
 }
 
 pub fn whole(number: F64) -> Int { number.round().to_int_clamped() }
