@@ -1,5 +1,5 @@
 import test_tabs { BrowserTab, css, open_tab, wait }
-import ./reading { belt_cells, encloses, enter, measure, overprinted }
+import ./reading { belt_cells, crowded_limits, encloses, enter, measure, overprinted }
 import ./setup { Confidence, Step }
 
 with test_tabs
@@ -115,6 +115,13 @@ test "both limits of a short interval can be read on the chart" {
   tab.press("s")
   expect tab.texts(css("#belt .limit")).join(" to ") == "11.00 to 12.00 ↑ incomplete"
   expect overprinted(tab, "#belt .limit") == []
+}
+
+test "the label of an interval that ends in a gap stands clear of the sliced column" {
+  tab = open_tab("/?background=2.5&observed=0&top=1&step=twentieth")
+  tab.press("s")
+  expect tab.texts(css("#belt .limit")) == ["0.80 ↑ incomplete"]
+  expect crowded_limits(tab) == []
 }
 
 test "a count far below the background isn't said to be explained by it" {

@@ -36,6 +36,24 @@ pub fn overprinted(tab: BrowserTab, selector: Str) -> List<(Text, Text)> {
   pairs
 }
 
+// Those of the interval's labels that come within three pixels of the sliced column or the
+// observation's line. That's as far as a label's halo reaches, with a pixel to spare.
+pub fn crowded_limits(tab: BrowserTab) -> List<Text> {
+  labels = tab.texts(css("#belt .limit"))
+  if labels.is_empty() { return [] }
+  marks = tab.bounding_boxes(css("#belt .sliced rect, #belt .observation line"))
+  var crowded = List<Text>()
+  for at, box in tab.bounding_boxes(css("#belt .limit")) {
+    if marks.any(mark => mark.overlaps(widened(box, 3.0))) { crowded.push(labels[at]) }
+  }
+
+  crowded
+}
+
+pub fn widened(box: BoundingBox, margin: F64) -> BoundingBox {
+  BoundingBox { ..box, x: box.x - margin, width: box.width + 2.0 * margin }
+}
+
 pub fn encloses(outer: BoundingBox, inner: BoundingBox) -> Bool {
   outer.x <= inner.x
     and inner.x + inner.width <= outer.x + outer.width
