@@ -1,16 +1,28 @@
-import test_tabs { open_tab }
-import ./reading { overprinted }
+import test_tabs { css, open_tab }
+import ./reading { crowded_limits, encloses, overprinted }
 
 with test_tabs
 
-test "no label of the belt covers another, wherever it's sliced" {
+test "the belt's labels are clear of one another, the slice and its line, wherever it's sliced" {
   set_time_limit(120s)
-  tab = open_tab(each("/", "/?background=0&confidence=cl68&top=50", "/?background=0&top=1"))
+  tab = open_tab(
+    each(
+      "/",
+      "/?background=0&confidence=cl68&top=50",
+      "/?background=0&top=1",
+      "/?background=0&confidence=cl68&top=1&step=whole",
+      "/?background=0.75&confidence=cl68&top=2&step=twentieth",
+      "/?background=10&confidence=cl99&top=1",
+    )
+  )
   tab.resize(each(320, 1366), 768)
   tab.press("s")
   for observed in 0..=30 {
     tab.type("Slide the observation", "{observed}")
     expect overprinted(tab, "#belt text") == []
+    expect crowded_limits(tab) == []
+    panel = tab.bounding_box(css(".panel:has(#belt)"))
+    expect tab.bounding_boxes(css("#belt text")).all(label => encloses(panel, label))
   }
 }
 
