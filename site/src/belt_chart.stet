@@ -7,8 +7,13 @@ import ./plot { Bands, CountTicks, ValueTick }
 // Beyond this many, rows are too thin to draw a line between.
 const most_ruled_rows = 81
 
-// The percentage of the chart's height that two labels need, when the chart is at its smallest.
+// The percentages of the chart's height that labels need, when the chart is at its smallest.
 const room_for_two_labels = 15.0
+const room_for_second_line = 6.0
+
+// The percentages of its width that a label then needs.
+const room_for_character = 3.2
+const room_for_margins = 4.0
 
 live highest_count = bench.work.belt.highest_count()
 live counts = Bands { last: max(@highest_count, bench.observed) + 1 }
@@ -115,7 +120,8 @@ view SlicedColumn(span: Interval) {
   (top, bottom) = (@rows.middle(@rows.flipped(span.last)), @rows.middle(@rows.flipped(span.first)))
   lower = bench.work.belt.rows[span.first].signal
   upper = conclusion.upper_label(bench.work.belt, span, bench.verdict)
-  is_short = bottom - top < room_for_two_labels
+  is_broken = place_label(upper, @counts, bench.observed).break_at is not none
+  is_short = bottom - top < room_for_two_labels + if is_broken { room_for_second_line } else { 0.0 }
 
   <g class="slice">
     <rect
@@ -131,14 +137,43 @@ view SlicedColumn(span: Interval) {
       }
     </g>
     <line class="span" x1="-3" x2="-3" y1="{top}%" y2="{bottom}%"/>
-    if span.first > 0 and not is_short {
-      <text class="limit" x="5" y="{bottom}%" dy="-4">"{lower}"</text>
-    }
+    if span.first > 0 and not is_short { <LimitLabel label="{lower}" y={bottom} dy={-4}/> }
     // The label goes under the limit if there's no room over it.
-    <text class="limit" x="5" y="{top}%" dy={if top < 6.0 { 14 } else { -5 }}>
-      if span.first > 0 and is_short { "{lower} to {upper}" } else { "{upper}" }
-    </text>
+    <LimitLabel
+      label={if span.first > 0 and is_short { "{lower} to {upper}" } else { upper }}
+      y={top}
+      dy={if top < 6.0 { 14 } else { -5 }}
+    />
   </g>
+}
+
+view LimitLabel(label: Str, y: F64, dy: Int) {
+  place = place_label(label, @counts, bench.observed)
+
+  <text class="limit" x="{place.x}%" dx="5" y="{y}%" dy={dy}>
+    if place.break_at is some(at) {
+      {label[..at]}<tspan x="{place.x}%" dx="5" dy="14">{label[at..]}</tspan>
+    } else {
+      {label}
+    }
+  </text>
+}
+
+data Place { x: F64, break_at: Size? }
+
+// A label keeps out of the observed count's column. It goes by the axis if it can, and otherwise
+// just past the column. If it's too long for its side, it starts a second line at its arrow.
+fn place_label(label: Str, columns: Bands, observed: Int) -> Place {
+  (before, after) = (columns.start(observed), columns.start(observed + 1))
+  arrow = label.find_bytes("↑")
+  first_line = label[..arrow else label.size]
+  is_by_axis = fits(first_line, before) and fits(label[first_line.size..], before)
+  (x, room) = if is_by_axis { (0.0, before) } else { (after, 100.0 - after) }
+  Place { x, break_at: if fits(label, room) { none } else { arrow } }
+}
+
+fn fits(label: Str, room: F64) -> Bool {
+  F64(label.char_count()) * room_for_character + room_for_margins <= room
 }
 
 // One count's cells, in the rows from `first` to `last`.

@@ -1,5 +1,5 @@
 import test_tabs { css, open_tab }
-import ./reading { crowded_limits, encloses, overprinted }
+import ./reading { crowded_limits, overprinted }
 
 with test_tabs
 
@@ -12,6 +12,7 @@ test "the belt's labels are clear of one another, the slice and its line, wherev
       "/?background=0&top=1",
       "/?background=0&confidence=cl68&top=1&step=whole",
       "/?background=0.75&confidence=cl68&top=2&step=twentieth",
+      "/?background=0&confidence=cl68&top=3",
       "/?background=10&confidence=cl99&top=1",
     )
   )
@@ -21,8 +22,11 @@ test "the belt's labels are clear of one another, the slice and its line, wherev
     tab.type("Slide the observation", "{observed}")
     expect overprinted(tab, "#belt text") == []
     expect crowded_limits(tab) == []
-    panel = tab.bounding_box(css(".panel:has(#belt)"))
-    expect tab.bounding_boxes(css("#belt text")).all(label => encloses(panel, label))
+    if tab.count(css("#belt .limit")) == 0 { continue }
+    chart = tab.bounding_box(css("#belt"))
+    for label in tab.bounding_boxes(css("#belt .limit")) {
+      expect chart.x <= label.x and label.x + label.width <= chart.x + chart.width
+    }
   }
 }
 
