@@ -44,13 +44,14 @@ pub fn crowded_limits(tab: BrowserTab) -> List<Text> {
   marks = tab.bounding_boxes(css("#belt .sliced rect, #belt .observation line"))
   var crowded = List<Text>()
   for at, box in tab.bounding_boxes(css("#belt .limit")) {
-    if marks.any(mark => mark.overlaps(widened(box, 3.0))) { crowded.push(labels[at]) }
+    if marks.any(mark => widened(mark, 3.0).overlaps(box)) { crowded.push(labels[at]) }
   }
 
   crowded
 }
 
-pub fn widened(box: BoundingBox, margin: F64) -> BoundingBox {
+// A line's own box has no thickness, and so overlaps nothing.
+fn widened(box: BoundingBox, margin: F64) -> BoundingBox {
   BoundingBox { ..box, x: box.x - margin, width: box.width + 2.0 * margin }
 }
 
