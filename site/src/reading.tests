@@ -50,6 +50,21 @@ pub fn crowded_limits(tab: BrowserTab) -> List<Text> {
   crowded
 }
 
+// The ranks that the ratio chart's dashed line runs into, with nothing drawn over it there.
+pub fn struck_ranks(tab: BrowserTab) -> List<Text> {
+  (ranks, line) = (tab.texts(css("#ratios .rank")), tab.bounding_box(css("#ratios .waterline")))
+  stroke = BoundingBox { ..line, y: line.y - 0.5, height: 1.0 }
+  over_line = css("#ratios .waterline ~ .clearing")
+  clearings = if tab.is_visible(over_line) { tab.bounding_boxes(over_line) } else { [] }
+  var struck = List<Text>()
+  for at, box in tab.bounding_boxes(css("#ratios .rank")) {
+    is_cleared = clearings.any(clearing => encloses(clearing, widened(box, 3.0)))
+    if stroke.overlaps(box) and not is_cleared { struck.push(ranks[at]) }
+  }
+
+  struck
+}
+
 // A line's own box has no thickness, and so overlaps nothing.
 fn widened(box: BoundingBox, margin: F64) -> BoundingBox {
   BoundingBox { ..box, x: box.x - margin, width: box.width + 2.0 * margin }

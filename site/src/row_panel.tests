@@ -1,5 +1,5 @@
 import test_tabs { css, open_tab }
-import ./reading { measure }
+import ./reading { measure, struck_ranks }
 
 with test_tabs
 
@@ -51,6 +51,13 @@ test "the charts draw each count's probabilities, ratio and rank" {
   expect measure(tab, "#ratios .waterline", "y1", 1.0).is_near(1.0 - 0.7604, 0.0001)
   expect tab.texts(css("#ratios .rank")).join(" ") == "12 9 7 5 3 1 2 4 6 8 10 11 13"
   expect tab.texts(css("#ratios .admitted .rank")).join(" ") == "5 3 1 2 4"
+}
+
+test "on a phone, the dashed line doesn't strike through the ranks that just missed the row" {
+  tab = open_tab("/")
+  tab.resize(390, 800)
+  tab.click("Finish row")
+  expect struck_ranks(tab) == []
 }
 
 test "the meter is to scale" {
