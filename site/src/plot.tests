@@ -1,5 +1,5 @@
 import test_tabs { css, open_tab }
-import ./reading { crowded_limits, overprinted }
+import ./reading { crowded_limits, overprinted, struck_ranks }
 
 with test_tabs
 
@@ -38,5 +38,18 @@ test "no label of a row's charts covers another, however wide the row" {
   for _ in 0..=50 {
     tab.press("shift+up")
     expect overprinted(tab, "#probabilities text, #ratios text") == []
+  }
+}
+
+test "the dashed line strikes through no rank, at any step of a narrow or a wide row" {
+  set_time_limit(120s)
+  tab = open_tab(each("/", "/?background=0&top=1", "/?background=10&confidence=cl99"))
+  (width, height) = each((320, 640), (1366, 1000))
+  tab.resize(width, height)
+
+  // That's far enough to finish the open row, and go right through the next.
+  for _ in 0..36 {
+    tab.click("Next count")
+    if tab.is_visible(css("#ratios .newest")) { expect struck_ranks(tab) == [] }
   }
 }
