@@ -43,7 +43,9 @@ test "no label of a row's charts covers another, however wide the row" {
 
 test "the dashed line strikes through no rank, at any step of a narrow or a wide row" {
   set_time_limit(120s)
-  tab = open_tab(each("/", "/?background=0&top=1", "/?background=10&confidence=cl99"))
+  tab = open_tab(
+    each("/", "/?background=0&top=1&step=twentieth", "/?background=10&confidence=cl99")
+  )
   (width, height) = each((320, 640), (1366, 1000))
   tab.resize(width, height)
 

@@ -90,6 +90,7 @@ pub view RatioChart() {
       if bench.work.entered().last() is some(newest) {
         y = percent(1.0 - newest.ratio)
         <line class="waterline" x1="0" x2="100%" y1="{y}%" y2="{y}%"/>
+        <Clearings/>
       }
       for column in @columns {
         (x, y) = (@counts.middle(column.count), percent(1.0 - column.ratio))
@@ -103,6 +104,22 @@ pub view RatioChart() {
       }
     </svg>
   </div>
+}
+
+// A waiting count is under the dashed line, so its rank may be on it. These blank the line there.
+view Clearings() {
+  ranks_shown = bench.work.row().contenders().size
+
+  for column in @columns if bench.work.admitted <= column.place < ranks_shown {
+    <rect
+      class="clearing"
+      x="{@counts.middle(column.count)}%"
+      y="{percent(1.0 - column.ratio)}%"
+      width="22"
+      height="15"
+      transform="translate(-11 -21)"
+    />
+  }
 }
 
 // Colors a count's marks by whether it has entered the row.
