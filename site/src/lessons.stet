@@ -12,8 +12,8 @@ data Lesson { key title: Text, point: Text, experiment: Experiment, signal: Sign
 const lessons = [
   Lesson {
     title: "An empty detector",
-    point: "Seeing nothing still sets a limit. Zero drops out of the belt at 2.44, the number "
-      + "that papers quote.",
+    point: "Seeing nothing still sets a limit. The result reads 2.43, the last row that accepts "
+      + "zero. Papers quote 2.44, the first that doesn’t.",
     experiment: Experiment {
       background: 0.0,
       observed: 0,

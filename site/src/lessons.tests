@@ -21,6 +21,17 @@ test "each lesson shows what its card says" {
   expect tab.texts(css("#limits")) == [limits]
 }
 
+test "the empty detector's card tells its result from the number that papers quote" {
+  tab = open_lesson("An empty detector")
+  expect tab.has_text(css(".lessons"), "2.43, the last row that accepts zero")
+  expect tab.has_text(css(".lessons"), "2.44, the first that doesn’t")
+  expect tab.texts(css("#row-title")) == ["Fill the row for μ = 2.44"]
+  expect tab.has_text(css("#narration"), "accepts 1 to")
+  tab.click("Previous row")
+  expect tab.texts(css("#row-title")) == ["Fill the row for μ = 2.43"]
+  expect tab.has_text(css("#narration"), "accepts 0 to")
+}
+
 test "the limit that lifted off zero comes down again in both ways" {
   tab = open_lesson("A limit lifts off zero")
   if each(true, false) { tab.click("95%") } else { tab.type("Slide the observation", "2") }
