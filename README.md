@@ -54,7 +54,9 @@ return. Probabilities are whole parts in a trillion, rounded down, so their sums
 | Students step across rows (`construction.stet`) | Where each step lands. Stepping by a row, picking one or slicing leaves that row finished, and only a whole belt is sliced. No step but starting over takes rows off. On a new belt, the open row is the nearest at or below the old one, and a finished row, finished belt or slice stays so. Above the open row, a half-built belt keeps just the rows up to the signal that it had reached. | Playback and which buttons are enabled are tested. |
 | The interval spans every tested signal whose row contains the count (`interval.stet`, `conclusion.stet`) | It includes every such row, and begins and ends on one. The two numbers written are those rows' signals. | |
 | An interval that touches the edge is incomplete (`interval.stet`) | It's complete just when some row contains the count, the top row doesn't, and nor does any row above the grid before the count is out of reach. Extending the grid clears those rows, or goes to 50. | "Out of reach" is a Chernoff bound that the claims share with the code, so it's only tested. So is that one extension is enough, and that a grid to 50 completes every interval. |
-| The student is told so (`conclusion.stet`) | An incomplete interval is labeled "Incomplete" and written "… to at least …", never with "≤", and its label for the chart says "incomplete". A complete one is written as limits. A count that no row contains gets no numbers. | The sentences of explanation are tested. |
+| The student is told so (`conclusion.stet`) | An incomplete interval is labeled "Incomplete" and written "… to at least …", never with "≤", and its label for the chart says "incomplete". A count that no row contains gets no numbers. | The sentences of explanation are tested. |
+| Only a final interval is offered for quoting (`interval.stet`, `conclusion.stet`) | A complete interval in steps of 0.01 is written with "≤", and its badge has the confidence level. On any other step it's written "… on this grid", and its badge says "Provisional" and has no level. Where "≤" is written, each hundredth that it rules out, up to the grid's top, has a row that rejects the count. | The advice to refine, and its button, are tested. Signals between the hundredths are never tried. |
+| A count far below the background gets a warning (`conclusion.stet`) | There's a warning just when the computed chance of that count or fewer is under 1%. | Computing that chance, and the warning's words and figure, are only tested. |
 | The chart shows the belt (`belt.stet`) | The runs of cells to draw cover just the rows that contain their count. | Where they're drawn is tested. |
 | Intervals keep their promise (`coverage.stet`) | If any tested signal is the true one, the interval contains it with at least the requested probability. The long-run figure adds up just the ranked counts whose intervals do. A simulated experiment has the belt's interval and verdict for its count. | A signal between rows can be caught far less often, which is why a coarse grid's interval is provisional. That the simulated counts are Poisson is tested. |
 
@@ -65,11 +67,13 @@ student's experiment and shows their answers.
   those figures haven't been checked against a copy of it.
   `model.tests` compares every row and interval of generated and extreme experiments with a slow,
   plain construction, which shares no arithmetic with the page, ranks 200 counts in every row, and
-  needs no Chernoff bound.
+  needs no Chernoff bound. It checks the warning for every count too, and on both sides of the
+  background at which it begins.
 - **Page tests** read back the figures, the table and the charts, and try the fields, keys,
   dragging, playback and address. `bench.tests` makes generated changes to the experiment, and
-  checks the interval after each. `plot.tests` checks that no label of the belt or a row's charts
-  covers another.
+  checks the interval and the warning after each. `plot.tests` checks that no label of the belt or a
+  row's charts covers another, that the interval's labels stand clear of the sliced column and the
+  observation's line, and that the ratio chart's dashed line strikes through no rank.
 - **Checked at run time:** that a row can be filled, that a probability is from 0 to 1, that a
   ratio is a number, that a mean is small enough to rank, and that a row which a handler asks for is
   on the belt.
