@@ -25,6 +25,22 @@ The address holds the experiment, so it can be shared.
 - **A count far below the background gets a warning.** A sliced result has it just when background
   alone gives that count or fewer less than 1% of the time. It depends on neither the confidence
   level nor the grid, and never changes the interval or its badge.
+- **The expected limit supposes no signal,** and waits for a finished belt. The "16% count" is the
+  lowest that background alone stays at or under at least 16% of the time. The median is the upper
+  end of the 50% count's interval, the 68% band runs from the 16% count's to the 84% count's, and
+  the 95% band from the 2.5% count's to the 97.5% count's, at any confidence level. The sensitivity
+  is the average upper end of the counts through the 99.99% one, weighted by their chances and
+  rounded down. None of these depends on the observed count or the open row.
+- **Background alone gives an upper end within each band at least as often as its name says.** A
+  band that ends in "at least" has no top.
+- **An expected figure says "at least" just when it uses an incomplete interval,** and never has
+  "≤". A count that no row contains takes the grid's top, and a band whose lower end is incomplete is
+  written with that end alone. Extending the grid lowers no figure, and changes no complete one.
+- The expected limit has its own badge. It's "Incomplete" if any figure is, and one press of its
+  "Extend the grid" completes them all. Otherwise it's "Provisional" on steps coarser than 0.01, and
+  "Expected" on that step.
+- While the belt is sliced, the observed count is placed among the counts that bound the bands, ends
+  included. One that's below a band is called lucky.
 - Zero isn't an edge of the grid, since no signal is lower. An interval that reaches it can be
   complete.
 - A grid that ends in a gap is incomplete, since a row above it would contain the count again. So is
