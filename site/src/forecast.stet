@@ -3,7 +3,7 @@ import ./belt { Belt }
 import ./interval
 import ./poisson { Probability, one_percent }
 import ./row { Signal }
-import ./setup { Background }
+import ./setup { Background, Grid }
 
 const median_share = 50 * one_percent
 
@@ -22,6 +22,9 @@ pub data Figure { signal: Signal, is_complete: Bool }
 pub data Outcome { key count: Int, chance: Probability, upper_end: Figure }
 pub data Bounds { low: Outcome, high: Outcome }
 
+// How far the figures can be trusted.
+pub type Standing = incomplete | provisional | final
+
 pub type Forecast {
   // The counts that are averaged, from zero up.
   pub readonly outcomes: List<Outcome>,
@@ -29,6 +32,7 @@ pub type Forecast {
   inner: Bounds,
   outer: Bounds,
   pub readonly sensitivity: Figure,
+  pub readonly standing: Standing,
 }
 
 pub fn Forecast.new(belt: Belt) -> Forecast {
@@ -39,11 +43,22 @@ pub fn Forecast.new(belt: Belt) -> Forecast {
     upper_end: upper_end(belt, count),
   })
 
+  // The sensitivity uses every interval that the other figures do.
+  sensitivity = average(outcomes)
+  standing: Standing = if not sensitivity.is_complete {
+    :incomplete
+  } else if belt.grid.step == :hundredth {
+    :final
+  } else {
+    :provisional
+  }
+
   Forecast {
     median: outcomes[count_reaching(median_share, background)],
     inner: bounds_among(outcomes, :inner, background),
     outer: bounds_among(outcomes, :outer, background),
-    sensitivity: average(outcomes),
+    sensitivity,
+    standing,
     outcomes,
   }
 }
@@ -53,6 +68,11 @@ pub fn Forecast.bounds(self, band: Band) -> Bounds {
     :inner => @inner
     :outer => @outer
   }
+}
+
+// A taller grid that completes every figure. The highest count's interval reaches the highest.
+pub fn grid_with_room(belt: Belt) -> Grid {
+  interval.grid_with_room(belt, count_reaching(averaged_share, belt.background))
 }
 
 // The lowest count that background alone stays at or under, at least `share` of the time.

@@ -83,3 +83,24 @@ test "nor does extending it one event at a time, from a gap until it's complete"
   short = Grid { top: each(1..17), step: :twentieth }
   check_extension(2.5, :cl90, short, Grid { ..short, top: short.top + 1 })
 }
+
+fn check_room(background: Background, confidence: Confidence, grid: Grid) {
+  roomy = grid_with_room(Belt(background, confidence, grid))
+  expect roomy.step == grid.step
+  expect figures_of(Forecast(Belt(background, confidence, roomy))).all(figure => figure.is_complete)
+}
+
+test "one extension completes every figure" (
+  background: Thousandths,
+  confidence: Confidence,
+  top: Top,
+) {
+  check_room(F64(background) / 1000.0, confidence, Grid { top, step: each(Step.whole, :quarter) })
+}
+
+test "so it does from the shortest grid, on the most extreme backgrounds and at each step" {
+  check_room(each(0.0, 20.0), each(Confidence.cl68, :cl99), Grid {
+    top: 1,
+    step: Step.all[each(0..6)],
+  })
+}

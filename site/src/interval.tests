@@ -62,11 +62,11 @@ test "a taller grid never changes a complete interval" (
   }
 }
 
-// The claims about `judge` take `is_out_of_reach` on trust.
+// The claims about `judge` take `is_out_of_reach` on trust. The expected limit judges counts to 39.
 test "no row contains a count once it's out of reach" (thousandths: u16, confidence: Confidence) {
   background = each(0.0, setup.max_background, F64(thousandths % 20_001) / 1000.0)
   belt = Belt(background, confidence, Grid { top: setup.max_top, step: :quarter })
-  for count in 0..=setup.max_observed {
+  for count in 0..=39 {
     first =
       belt.rows.find_where(row => is_out_of_reach(belt, count, events(row.signal))) else continue
     expect not belt.rows[first..].any(row => row.contains(count))

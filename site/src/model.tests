@@ -3,8 +3,11 @@
 // far above any grid. Keep it that way.
 import ./belt { Belt }
 import ./conclusion
+import ./forecast { Forecast }
+import ./forecast_wording
 import ./interval
 import ./reading
+import ./row { Signal }
 import ./setup { Background, Confidence, Grid, Step, Top }
 
 const counts = 200
@@ -57,6 +60,66 @@ fn plain_limits(rows: [PlainRow], grid: Grid, observed: Int) -> Text {
   if grid.step.size > 0.01 { "{lower} to {upper} on this grid" } else { "{lower} ≤ μ ≤ {upper}" }
 }
 
+// A count's upper end in hundredths, and whether its interval is complete.
+fn plain_upper_end(rows: [PlainRow], grid: Grid, count: Int) -> (Int, Bool) {
+  accepting = List.filled_by(rows.size, at => at).filter(at => rows[at].accepted.has(count))
+  signals = accepting.map(at => grid.step.size.units * at)
+  upper = signals.last_where(signal => signal <= grid.top * 100) else return (grid.top * 100, false)
+  (upper, signals.all(signal => signal < grid.top * 100))
+}
+
+fn plain_count(percent: F64, background: F64) -> Int {
+  List
+      .filled_by(counts, at => at)
+      .first_where(at => plain_at_most(at, background) * 100.0 >= percent)
+    else panic("no count is high enough")
+}
+
+fn plain_figure(end: (Int, Bool)) -> Text {
+  (if end.1 { "" } else { "at least " }) + "{Signal.units(end.0)}"
+}
+
+fn plain_band(low: (Int, Bool), high: (Int, Bool)) -> Text {
+  if low.1 { "{plain_figure(low)} to {plain_figure(high)}" } else { plain_figure(low) }
+}
+
+// The median, the two bands and the sensitivity.
+fn plain_forecast(rows: [PlainRow], grid: Grid, background: F64) -> List<Text> {
+  ends = List.filled_by(plain_count(99.99, background) + 1, at => plain_upper_end(rows, grid, at))
+  weights = chances(background)[..ends.size]
+
+  // Averaging the excess over the first end keeps the average of equal ends exact.
+  var excess = 0.0
+  for count, end in ends { excess += weights[count] * F64(end.0 - ends[0].0) }
+  average = ends[0].0 + reading.whole((excess / weights.sum()).floor())
+  [
+    plain_figure(ends[plain_count(50.0, background)]),
+    plain_band(ends[plain_count(16.0, background)], ends[plain_count(84.0, background)]),
+    plain_band(ends[plain_count(2.5, background)], ends[plain_count(97.5, background)]),
+    plain_figure((average, ends.all(end => end.1))),
+  ]
+}
+
+fn plain_badge(figures: [Text], confidence: Confidence, step: Step) -> Text {
+  if figures.any(figure => figure.contains("at least")) {
+    return "Incomplete, {confidence.label} CL"
+  }
+
+  if step.size > 0.01 { "Provisional" } else { "Expected, {confidence.label} CL" }
+}
+
+fn compare_forecast(belt: Belt, plain: [PlainRow]) {
+  (expected, figures) = (Forecast(belt), plain_forecast(plain, belt.grid, belt.background))
+  expect figures == [
+    forecast_wording.figure(expected.median.upper_end),
+    forecast_wording.band(expected.bounds(:inner)),
+    forecast_wording.band(expected.bounds(:outer)),
+    forecast_wording.figure(expected.sensitivity),
+  ]
+  expect forecast_wording.badge(expected.standing, belt.confidence)
+    == plain_badge(figures, belt.confidence, belt.grid.step)
+}
+
 fn compare(background: Background, confidence: Confidence, grid: Grid) {
   belt = Belt(background, confidence, grid)
   plain = plain_rows(background, confidence, grid.step)
@@ -72,6 +135,8 @@ fn compare(background: Background, confidence: Confidence, grid: Grid) {
     (found, verdict) = (interval.slice(belt, observed), interval.judge(belt, observed))
     expect conclusion.limits(belt, found, verdict) == plain_limits(plain, grid, observed)
   }
+
+  compare_forecast(belt, plain)
 }
 
 fn plain_at_most(observed: Int, background: F64) -> F64 {
@@ -90,7 +155,7 @@ fn compare_warnings(background: Background) {
   }
 }
 
-test "every row and interval agrees with the plain model" (
+test "every row, interval and expected limit agrees with the plain model" (
   background: Thousandths,
   confidence: Confidence,
   top: Top,
@@ -105,6 +170,10 @@ test "so do those of the most extreme backgrounds, on the shortest and tallest g
 
 test "so do those of a grid that ends in a gap, at each step" {
   compare(2.5, :cl90, Grid { top: 1, step: Step.all[each(0..6)] })
+}
+
+test "so do those of a grid that's fine and tall enough for a final expected limit" {
+  compare(1.3, :cl95, Grid { top: 15, step: :hundredth })
 }
 
 test "every warning and its figure agree with the plain model" (background: Thousandths) {
