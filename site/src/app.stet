@@ -2,6 +2,7 @@ import widgets/shortcuts
 import widgets/toasts
 import ./belt_panel { BeltPanel }
 import ./controls { Controls }
+import ./forecast_panel { ForecastPanel }
 import ./lessons { Lessons, Notes }
 import ./ranking_table { RankingTable }
 import ./row_panel { RowPanel }
@@ -31,6 +32,7 @@ view Page() {
         <RankingTable/>
         <TrialsPanel/>
       </div>
+      <ForecastPanel/>
     </div>
     <Lessons/>
     <Notes/>

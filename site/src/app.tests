@@ -1,6 +1,6 @@
 // The expected figures in the page tests were worked out separately, in 40-digit arithmetic.
 import test_tabs { css, open_tab }
-import ./reading { belt_cells }
+import ./reading { belt_cells, in_result }
 
 with test_tabs
 
@@ -43,7 +43,7 @@ test "the largest experiment works on the finest grid" {
   reading.enter(tab, "Signals up to", "50")
   tab.click("Finish and slice")
   expect tab.texts(css("#stacked")) == ["201 of 201 rows"]
-  tab.click("Refine to 0.01")
+  tab.click(in_result("Refine to 0.01"))
   expect tab.texts(css("#stacked")) == ["5001 of 5001 rows"]
   expect tab.texts(css("#limits")) == ["0.00 ≤ μ ≤ 26.83"]
   tab.click("Next row")

@@ -16,7 +16,6 @@
 button { background: var(--card) }
 button.slice { background: var(--observed); color: var(--card) }
 button:hover { filter: brightness(0.94) }
-.badge:not(.warning) { background: var(--card) }
-.badge.provisional { border: 1px dashed currentColor; background: none; font-style: italic }
+.badge:not(.warning, .provisional) { background: var(--card) }
 
 #limits { color: var(--observed); font: 700 1.6rem / 1.2 var(--font-heading) }

@@ -3,7 +3,7 @@ import icons { Icon }
 import ./belt_chart { BeltChart }
 import ./bench
 import ./conclusion
-import ./setup { Grid, Step }
+import ./setup { Step }
 
 pub view BeltPanel() {
   <section class="panel">
@@ -42,10 +42,7 @@ view Conclusion() {
   if not bench.verdict.is_complete {
     <button class="small slice end" on.click={bench.extend_grid()}>"Extend the grid"</button>
   } else if bench.verdict.is_provisional {
-    <button
-      class="small end"
-      on.click={bench.set_grid(Grid { ..bench.work.belt.grid, step: :hundredth })}
-    >
+    <button class="small end" on.click={bench.refine_grid()}>
       "Refine to {Step.hundredth.size}"
     </button>
   }

@@ -1,5 +1,5 @@
 import test_tabs { BrowserTab, css, open_tab, wait }
-import ./reading { belt_cells, crowded_limits, encloses, enter, measure, overprinted }
+import ./reading { belt_cells, crowded_limits, encloses, enter, in_result, measure, overprinted }
 import ./setup { Confidence, Step }
 
 with test_tabs
@@ -17,7 +17,7 @@ test "slicing finishes the belt and gives an upper limit, which a finer grid sha
   tab.click("Finish and slice")
   expect tab.texts(css("#stacked")) == ["49 of 49 rows"]
   expect conclusion_of(tab) == ["0.00 to 5.50 on this grid", "Provisional upper limit"]
-  tab.click("Refine to 0.01")
+  tab.click(in_result("Refine to 0.01"))
   expect conclusion_of(tab) == ["0.00 ≤ μ ≤ 5.59", "Upper limit, 90% CL"]
   tab.click("Start over")
   expect conclusion_of(tab).is_empty() and tab.count(css("#belt .slice")) == 0
@@ -41,7 +41,7 @@ test "an interval at the grid's edge is incomplete until the grid is extended" {
   tab.click("Finish and slice")
   expect conclusion_of(tab) == ["2.75 to at least 12.00", "Incomplete, 90% CL"]
   expect tab.texts(css("#belt .limit")) == ["2.75", "12.00 ↑ incomplete"]
-  tab.click("Extend the grid")
+  tab.click(in_result("Extend the grid"))
   expect conclusion_of(tab) == ["2.75 to 13.50 on this grid", "Provisional two-sided"]
   expect tab.value("Signals up to") == "15"
 }
@@ -52,7 +52,7 @@ test "a count that misses the belt is incomplete too" {
   enter(tab, "Signals up to", "2")
   tab.click("Slice the belt")
   expect conclusion_of(tab) == ["No interval yet", "Incomplete, 90% CL"]
-  tab.click("Extend the grid")
+  tab.click(in_result("Extend the grid"))
   expect conclusion_of(tab) == ["2.75 to 13.50 on this grid", "Provisional two-sided"]
 }
 
@@ -66,7 +66,7 @@ test "a gap is drawn, spanned and explained, and a grid that ends in it is incom
   expect conclusion_of(tab) == ["0.00 to at least 0.80", "Incomplete, 90% CL"]
   expect tab.has_text(css("#result"), "The grid ends in a gap")
 
-  tab.click("Extend the grid")
+  tab.click(in_result("Extend the grid"))
   expect conclusion_of(tab) == ["0.00 to 1.15 on this grid", "Provisional upper limit"]
   expect tab.has_text(css("#result"), "It spans a gap of 5 rows")
   expect belt_cells(tab, ".sliced", 11.0, 61.0) == [(0, 0, 16), (0, 22, 23)]
@@ -89,7 +89,7 @@ test "the badge, the chart, the explanation and the offer all agree with each ve
   expect tab.has_text(css(".explanation"), explanation)
   expect tab.has_text(css("#verdict"), "Incomplete") == not is_complete
   expect tab.is_visible(css("#verdict.warning")) == not is_complete
-  expect tab.is_visible("Extend the grid") == not is_complete
+  expect tab.is_visible(in_result("Extend the grid")) == not is_complete
   is_final = is_complete and query.contains("step=hundredth")
   expect tab.has_text(css("#result"), "≤") == is_final
   expect tab.has_text(css("#result"), "Signals between the rows weren’t tested") == is_final
@@ -138,7 +138,7 @@ test "a coarse grid's interval isn't offered as a limit until it's refined" {
   expect conclusion_of(tab) == ["0.00 to 0.00 on this grid", "Provisional upper limit"]
   tab.type("In steps of", "0.05")
   expect conclusion_of(tab) == ["0.00 to 0.95 on this grid", "Provisional upper limit"]
-  tab.click("Refine to 0.01")
+  tab.click(in_result("Refine to 0.01"))
   expect conclusion_of(tab) == ["0.00 ≤ μ ≤ 0.95", "Upper limit, 90% CL"]
 }
 
@@ -146,7 +146,7 @@ test "refining makes a two-sided interval final" {
   tab = open_tab("/?background=1&observed=3")
   tab.press("s")
   expect conclusion_of(tab) == ["0.25 to 6.25 on this grid", "Provisional two-sided"]
-  tab.click("Refine to 0.01")
+  tab.click(in_result("Refine to 0.01"))
   expect conclusion_of(tab) == ["0.11 ≤ μ ≤ 6.42", "Two-sided, 90% CL"]
 }
 
@@ -154,7 +154,7 @@ test "refining can show that a provisional interval's grid ends in a gap" {
   tab = open_tab("/?background=2.5&observed=0&top=1")
   tab.press("s")
   expect conclusion_of(tab) == ["0.00 to 0.75 on this grid", "Provisional upper limit"]
-  tab.click("Refine to 0.01")
+  tab.click(in_result("Refine to 0.01"))
   expect conclusion_of(tab) == ["0.00 to at least 0.84", "Incomplete, 90% CL"]
 }
 
@@ -176,7 +176,7 @@ test "a result is fit to quote just when it's complete and in steps of 0.01" {
     expect tab.is_visible(css("#verdict.provisional")) == is_provisional
     expect tab.has_text(css("#result"), "holds only for the signals tested") == is_provisional
     expect tab.has_text(css("#result"), "refine before quoting") == is_provisional
-    expect tab.is_visible("Refine to 0.01") == is_provisional
+    expect tab.is_visible(in_result("Refine to 0.01")) == is_provisional
   }
 }
 

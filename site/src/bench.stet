@@ -4,6 +4,7 @@ import widgets/toasts
 import ./address
 import ./belt { Belt }
 import ./construction { Construction }
+import ./forecast { Forecast }
 import ./interval
 import ./row { Signal }
 import ./setup { Background, Confidence, Experiment, Grid, Observed }
@@ -30,6 +31,10 @@ live experiment = Experiment {
 
 pub live found = interval.slice(@work.belt, @observed)
 pub live verdict = interval.judge(@work.belt, @observed)
+
+// This slices at dozens of counts. It reads only the belt, so a step or a new count doesn't redo
+// it.
+pub live expected = Forecast(@work.belt)
 
 // The page opens partway through a row, partway up the belt, where there's the most to see.
 fn opening(experiment: Experiment) -> Construction {
@@ -130,6 +135,8 @@ pub fn set_confidence(confidence: Confidence) {
 pub fn set_grid(grid: Grid) { rebuild(@work.belt.background, @work.belt.confidence, grid) }
 
 pub fn extend_grid() { set_grid(interval.grid_with_room(@work.belt, @observed)) }
+pub fn extend_grid_for_forecast() { set_grid(forecast.grid_with_room(@work.belt)) }
+pub fn refine_grid() { set_grid(Grid { ..@work.belt.grid, step: :hundredth }) }
 
 fn rebuild(background: Background, confidence: Confidence, grid: Grid) {
   @work = @work.carried_to(Belt(background, confidence, grid))

@@ -1,6 +1,7 @@
 // No proof covers the handlers, which could hand the rules another experiment than the student's.
 import test_tabs { BrowserTab, css, open_tab, wait }
 import ./conclusion
+import ./forecast_wording
 import ./reading { enter }
 import ./setup { Step }
 
@@ -62,6 +63,15 @@ fn expect_conclusion(tab: BrowserTab, asked: Experiment) {
     conclusion.badge(judged, asked.confidence),
   ]
   expect tab.texts(css("#warning")).first() == conclusion.warning(asked.background, asked.observed)
+
+  foreseen = Forecast(fresh)
+  expect tab.texts(css("#forecast .figure, #forecast .badge")) == [
+    forecast_wording.figure(foreseen.median.upper_end),
+    forecast_wording.band(foreseen.bounds(:inner)),
+    forecast_wording.band(foreseen.bounds(:outer)),
+    forecast_wording.figure(foreseen.sensitivity),
+    forecast_wording.badge(foreseen.standing, asked.confidence),
+  ]
 }
 
 fn follow(changes: [Change]) {
@@ -85,7 +95,7 @@ test "each field changes its own part of the experiment, and no other" {
   follow([:background(5), :observed(3), :confidence(:cl99), :top(13), :step(0), :reload])
 }
 
-test "after any changes, the interval is that of the experiment asked for" (changes: Changes) {
+test "after any changes, the limits are those of the experiment asked for" (changes: Changes) {
   set_time_limit(5m)
   follow(changes)
 }

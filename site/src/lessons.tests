@@ -1,4 +1,5 @@
 import test_tabs { BrowserTab, css, open_tab, wait }
+import ./reading { in_result }
 
 with test_tabs
 
@@ -40,7 +41,7 @@ test "the limit that lifted off zero comes down again in both ways" {
 
 test "the limit that the notes compare with the paper's holds on the finest grid" {
   tab = open_lesson("Fewer than expected")
-  tab.click("Refine to 0.01")
+  tab.click(in_result("Refine to 0.01"))
   expect tab.texts(css("#limits")) == ["0.00 ≤ μ ≤ 0.95"]
 }
 

@@ -79,6 +79,10 @@ pub fn encloses(outer: BoundingBox, inner: BoundingBox) -> Bool {
 
 pub fn whole(number: F64) -> Int { number.round().to_int_clamped() }
 
+// The result and the expected limit have buttons of the same names.
+pub fn in_result(label: Str) -> Text { css("#result button", text: label) }
+pub fn in_forecast(label: Str) -> Text { css("#forecast button", text: label) }
+
 pub fn enter(tab: BrowserTab, field: Str, text: Str) {
   tab.type(field, text)
   tab.press("enter")

@@ -1,17 +1,3 @@
-.locked {
-  display: grid;
-  flex: 1;
-  place-content: center;
-  justify-items: center;
-  gap: 0.75rem;
-  padding: 2rem 1rem;
-  color: var(--muted-foreground);
-  text-align: center;
-}
-
-.locked p { max-width: 24rem }
-.locked > :global(svg) { width: 2.5rem; height: 2.5rem }
-
 .plot { flex: 1; min-height: 12rem; margin-block: 1rem 0.4rem }
 .experiment { color: color-mix(in srgb, var(--accepted) 55%, var(--card)) }
 .experiment.missed { color: var(--destructive) }

@@ -2,6 +2,7 @@
 import icons { Icon }
 import ./bench
 import ./coverage { Trial }
+import ./locked { Locked }
 import ./plot { Bands, ValueTick, percent }
 import ./wording { percentage }
 
@@ -9,19 +10,15 @@ const trial_count = 100
 const slots = Bands { last: trial_count - 1 }
 
 pub view TrialsPanel() {
-  <section class="panel">
+  <section id="promise" class="panel">
     <h2>"What does {bench.work.belt.confidence.label} promise?"</h2>
     if bench.work.is_belt_finished() {
       <Trials/>
     } else {
-      <div class="locked">
-        <Icon name={icons.dices}/>
-        <p>
-          "With a finished belt, you can run the experiment {trial_count} times on a signal that you "
-          "know, and count how many of the intervals catch it."
-        </p>
-        <button on.click={bench.make(:slice)}>"Finish the belt"</button>
-      </div>
+      <Locked icon={icons.dices}>
+        "With a finished belt, you can run the experiment {trial_count} times on a signal that you "
+        "know, and count how many of the intervals catch it."
+      </Locked>
     }
   </section>
 }

@@ -6,7 +6,7 @@ with test_tabs
 test "the tally and the lines agree with the counts that were drawn" {
   tab = open_tab("/")
   expect tab.count(css(".experiment")) == 0
-  tab.click("Finish the belt")
+  tab.click(css("#promise button", text: "Finish the belt"))
   expect tab.has_text(css("#tally"), "In the long run 92.34% do")
   expect measure(tab, "#trials .truth", "y1", 12.0).is_near(12.0 - 5.0, 0.001)
 

@@ -1,0 +1,23 @@
+#forecast, .standing { outline: none }
+.summary { display: flex; flex-direction: column; gap: 0.6rem }
+
+dl { display: block; margin: 0 }
+
+dl > div {
+  display: flex;
+  flex-wrap: wrap;
+  align-items: baseline;
+  justify-content: space-between;
+  column-gap: 0.75rem;
+  padding-block: 0.35rem;
+  border-top: 1px solid var(--border);
+}
+
+dt { color: var(--foreground); font-size: 1rem; font-weight: 600 }
+dd { margin: 0 }
+.figure { font: 700 1.2rem / 1.3 var(--font-heading) }
+.note { flex-basis: 100%; font-size: 0.8rem }
+
+.standing { display: flex; flex-wrap: wrap; align-items: center; gap: 0.25rem 0.75rem }
+.standing button { margin-left: auto }
+.standing p { flex-basis: 100% }

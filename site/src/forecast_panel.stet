@@ -1,0 +1,82 @@
+// The limit that background alone would give, which is quoted beside a result.
+import icons
+import ./bench
+import ./forecast { Band }
+import ./forecast_wording
+import ./locked { Locked }
+import ./setup { Step }
+
+pub view ForecastPanel() {
+  <section id="forecast" class="panel" aria-labelledby="forecast-title" tabindex="-1">
+    <h2 id="forecast-title">"What limit should you expect?"</h2>
+    if bench.work.is_belt_finished() {
+      <div class="summary">
+        <p class="muted">
+          "Suppose that there’s no signal, so counts come from the background of "
+          "{bench.work.belt.background} alone. Each count slices this belt, and its interval has an "
+          "upper end."
+        </p>
+        <Figures/>
+        <Standing/>
+      </div>
+    } else {
+      <Locked icon={icons.telescope}>
+        "With a finished belt, you can slice at every count that background alone would give, and "
+        "see what limit is typical."
+      </Locked>
+    }
+  </section>
+}
+
+view Figures() {
+  <dl>
+    <Line name="Median" figure={forecast_wording.figure(bench.expected.median.upper_end)}>
+      "The upper end for a count of {bench.expected.median.count}."
+    </Line>
+    for band in Band.all {
+      bounds = bench.expected.bounds(band)
+      <Line name="{band.percent}% band" figure={forecast_wording.band(bounds)}>
+        "For counts from {bounds.low.count} to {bounds.high.count}."
+      </Line>
+    }
+    <Line name="Sensitivity" figure={forecast_wording.figure(bench.expected.sensitivity)}>
+      "The average by chance, through a count of {bench.expected.outcomes.size - 1}. "
+      <strong>"This is the figure for comparing detectors."</strong>
+    </Line>
+  </dl>
+}
+
+view Line(name: Str, figure: Str, children: view()) {
+  <div>
+    <dt>{name}</dt>
+    <dd class="figure">{figure}</dd>
+    <dd class="note muted">children()</dd>
+  </div>
+}
+
+view Standing() {
+  standing = bench.expected.standing
+
+  <div class="standing" aria-live="polite" tabindex="-1">
+    <span
+      class="badge"
+      class.warning={standing == :incomplete}
+      class.provisional={standing == :provisional}
+    >
+      {forecast_wording.badge(standing, bench.work.belt.confidence)}
+    </span>
+    match standing {
+      :incomplete => {
+        <button class="small" on.click={bench.extend_grid_for_forecast()}>"Extend the grid"</button>
+        <p class="muted">"Some counts’ intervals run off the grid."</p>
+      }
+      :provisional => {
+        <button class="small" on.click={bench.refine_grid()}>
+          "Refine to {Step.hundredth.size}"
+        </button>
+        <p class="muted">"These are rows of a coarse grid, so refine before quoting."</p>
+      }
+      :final => {}
+    }
+  </div>
+}
