@@ -25,6 +25,9 @@ pub data Bounds { low: Outcome, high: Outcome }
 // How far the figures can be trusted.
 pub type Standing = incomplete | provisional | final
 
+// Where a count stands. Outside the inner band, it has the widest band that it's outside.
+pub type Placing = inside | below(Band) | above(Band)
+
 pub type Forecast {
   // The counts that are averaged, from zero up.
   pub readonly outcomes: List<Outcome>,
@@ -68,6 +71,14 @@ pub fn Forecast.bounds(self, band: Band) -> Bounds {
     :inner => @inner
     :outer => @outer
   }
+}
+
+pub fn Forecast.place(self, count: Int) -> Placing {
+  if count < @outer.low.count { return :below(:outer) }
+  if count > @outer.high.count { return :above(:outer) }
+  if count < @inner.low.count { return :below(:inner) }
+  if count > @inner.high.count { return :above(:inner) }
+  :inside
 }
 
 // A taller grid that completes every figure. The highest count's interval reaches the highest.

@@ -18,6 +18,11 @@ pub view ForecastPanel() {
         </p>
         <Figures/>
         <Standing/>
+        if bench.work.is_sliced {
+          <p id="placing" class="callout" aria-live="polite">
+            {forecast_wording.placing(bench.expected.place(bench.observed))}
+          </p>
+        }
       </div>
     } else {
       <Locked icon={icons.telescope}>

@@ -9,12 +9,17 @@ const opening: List<Text> = [
 
 const refined: List<Text> = ["4.42", "1.87 to 6.98", "0.95 to 9.53", "4.40", "Expected, 90% CL"]
 
+const inside = "Your count is inside the 68% band."
+const luck = "A tight limit here is luck, not a better detector."
+
 // The median, the two bands, the sensitivity and the badge.
 fn figures_of(tab: BrowserTab) -> List<Text> {
   tab.texts(css("#forecast .figure, #forecast .badge"))
 }
 
 fn result_of(tab: BrowserTab) -> List<Text> { tab.texts(css("#limits, #verdict")) }
+
+fn placing_of(tab: BrowserTab) -> Text? { tab.texts(css("#placing")).first() }
 
 fn sliced(query: Str) -> BrowserTab {
   tab = open_tab("/?{query}")
@@ -30,7 +35,7 @@ test "the figures wait for a finished belt, need no slice, and go when it's star
     tab.click("Next row")
   }
 
-  expect figures_of(tab) == opening and result_of(tab).is_empty()
+  expect figures_of(tab) == opening and result_of(tab).is_empty() and placing_of(tab) is none
   expect tab.texts(css("#forecast dt")) == ["Median", "68% band", "95% band", "Sensitivity"]
   expect tab.texts(css("#forecast .note")) == [
     "The upper end for a count of 3.",
@@ -40,10 +45,10 @@ test "the figures wait for a finished belt, need no slice, and go when it's star
   ]
 
   tab.click("Slice the belt")
-  expect figures_of(tab) == opening
+  expect figures_of(tab) == opening and placing_of(tab) == inside
   expect result_of(tab) == ["0.00 to 5.50 on this grid", "Provisional upper limit"]
   tab.click("Start over")
-  expect figures_of(tab).is_empty()
+  expect figures_of(tab).is_empty() and placing_of(tab) is none
   tab.click(in_forecast("Finish the belt"))
   expect figures_of(tab) == opening
 }
@@ -100,6 +105,33 @@ test "with no background, every figure is the limit for no events" {
     == ["2.43", "2.43 to 2.43", "2.43 to 2.43", "2.43", "Expected, 90% CL"]
 }
 
+test "the student's count is placed among the bands' counts, ends included" {
+  tab = sliced("top=20&step=hundredth")
+  for (observed, sentence) in [
+    (0, "Your count is below the 68% band. {luck}"),
+    (1, "{inside}"),
+    (5, "{inside}"),
+    (6, "Your count is above the 68% band."),
+    (7, "Your count is above the 68% band."),
+    (8, "Your count is above the 95% band."),
+    (12, "Your count is above the 95% band."),
+  ] {
+    tab.type("Slide the observation", "{observed}")
+    expect placing_of(tab) == sentence and figures_of(tab) == refined
+  }
+}
+
+test "with no background, a single event is above both bands" {
+  tab = sliced("background=0&observed=0&top=6&step=hundredth")
+  expect placing_of(tab) == inside
+  tab.type("Slide the observation", "1")
+  expect placing_of(tab) == "Your count is above the 95% band."
+}
+
+test "a count is placed by itself, even where a short grid gives it a band's upper end" {
+  expect placing_of(sliced("top=1&observed=8")) == "Your count is above the 95% band."
+}
+
 test "a short grid shows through in just the figures that it cuts off" {
   (query, figures) = each(
     ("top=8", ["4.25", "1.75 to 6.75", "0.75 to at least 8.00", "at least 4.19"]),
@@ -123,5 +155,6 @@ test "the largest background has its figures, on the tallest and finest grid" {
   expect figures_of(tab) == ["14.32", "9.30 to 19.33", "5.96 to 25.36", "14.43", "Expected, 99% CL"]
   expect tab.has_text(css("#forecast"), "through a count of 39.")
   expect result_of(tab)[0] == "0.00 ≤ μ ≤ 2.80" and tab.is_visible(css("#warning"))
+  expect placing_of(tab) == "Your count is below the 95% band. {luck}"
   expect not tab.has_text(css("#forecast"), "≤")
 }

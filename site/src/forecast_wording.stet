@@ -1,5 +1,5 @@
 // Puts the expected limit into words.
-import ./forecast { Bounds, Figure, Standing }
+import ./forecast { Band, Bounds, Figure, Placing, Standing }
 import ./setup { Confidence }
 
 pub fn figure(value: Figure) -> Text {
@@ -16,5 +16,14 @@ pub fn badge(standing: Standing, confidence: Confidence) -> Text {
     :incomplete => "Incomplete, {confidence.label} CL"
     :provisional => "Provisional"
     :final => "Expected, {confidence.label} CL"
+  }
+}
+
+pub fn placing(place: Placing) -> Text {
+  match place {
+    :inside => "Your count is inside the {Band.inner.percent}% band."
+    :above(outside) => "Your count is above the {outside.percent}% band."
+    :below(outside) =>
+      "Your count is below the {outside.percent}% band. A tight limit here is luck, not a better detector."
   }
 }
