@@ -1,4 +1,5 @@
 #forecast, .standing { outline: none }
+.halves { display: grid; grid-template-columns: minmax(0, 2fr) minmax(0, 3fr); gap: 1rem 2.5rem }
 .summary { display: flex; flex-direction: column; gap: 0.6rem }
 
 dl { display: block; margin: 0 }
@@ -23,3 +24,7 @@ dd { margin: 0 }
 .standing p { flex-basis: 100% }
 
 .callout { --tone: var(--observed); min-height: 0 }
+
+@media (max-width: 60rem) {
+  .halves { grid-template-columns: minmax(0, 1fr) }
+}

@@ -2,6 +2,7 @@
 import icons
 import ./bench
 import ./forecast { Band }
+import ./forecast_chart { ForecastChart }
 import ./forecast_wording
 import ./locked { Locked }
 import ./setup { Step }
@@ -10,19 +11,9 @@ pub view ForecastPanel() {
   <section id="forecast" class="panel" aria-labelledby="forecast-title" tabindex="-1">
     <h2 id="forecast-title">"What limit should you expect?"</h2>
     if bench.work.is_belt_finished() {
-      <div class="summary">
-        <p class="muted">
-          "Suppose that there’s no signal, so counts come from the background of "
-          "{bench.work.belt.background} alone. Each count slices this belt, and its interval has an "
-          "upper end."
-        </p>
-        <Figures/>
-        <Standing/>
-        if bench.work.is_sliced {
-          <p id="placing" class="callout" aria-live="polite">
-            {forecast_wording.placing(bench.expected.place(bench.observed))}
-          </p>
-        }
+      <div class="halves">
+        <Summary/>
+        <ForecastChart/>
       </div>
     } else {
       <Locked icon={icons.telescope}>
@@ -31,6 +22,23 @@ pub view ForecastPanel() {
       </Locked>
     }
   </section>
+}
+
+view Summary() {
+  <div class="summary">
+    <p class="muted">
+      "Suppose that there’s no signal, so counts come from the background of "
+      "{bench.work.belt.background} alone. Each count slices this belt, and its interval has an "
+      "upper end."
+    </p>
+    <Figures/>
+    <Standing/>
+    if bench.work.is_sliced {
+      <p id="placing" class="callout" aria-live="polite">
+        {forecast_wording.placing(bench.expected.place(bench.observed))}
+      </p>
+    }
+  </div>
 }
 
 view Figures() {

@@ -23,7 +23,6 @@ pub fn placing(place: Placing) -> Text {
   match place {
     :inside => "Your count is inside the {Band.inner.percent}% band."
     :above(outside) => "Your count is above the {outside.percent}% band."
-    :below(outside) =>
-      "Your count is below the {outside.percent}% band. A tight limit here is luck, not a better detector."
+    :below(outside) => "Your count is below the {outside.percent}% band. A tight limit here is luck, not a better detector."
   }
 }

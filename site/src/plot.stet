@@ -24,8 +24,8 @@ pub fn tick_spacing(span: Int, most: Int) -> Int {
   [1, 2, 5, 10, 20, 50].first_where(spacing => span <= spacing * most) else 100
 }
 
-pub view CountTicks(counts: Bands) {
-  spacing = tick_spacing(counts.size(), 16)
+pub view CountTicks(counts: Bands, most: Int = 16) {
+  spacing = tick_spacing(counts.size(), most)
 
   for count in counts.first..=counts.last if count % spacing == 0 {
     <text class="count-tick" x="{counts.middle(count)}%" y="100%" dy="16">"{count}"</text>
