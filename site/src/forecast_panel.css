@@ -1,4 +1,8 @@
 #forecast, .standing { outline: none }
+
+/* The steps float over the top of the window. */
+#forecast { scroll-margin-top: 4.25rem }
+
 .halves { display: grid; grid-template-columns: minmax(0, 2fr) minmax(0, 3fr); gap: 1rem 2.5rem }
 .summary { display: flex; flex-direction: column; gap: 0.6rem }
 

@@ -6,8 +6,14 @@ import ./controls
 import ./row { Signal }
 import ./setup { Experiment, Grid }
 
-// `signal` is that of the row to open.
-data Lesson { key title: Text, point: Text, experiment: Experiment, signal: Signal }
+// `signal` is that of the row to open, and `shows` is the id of the part to bring into view.
+data Lesson {
+  key title: Text,
+  point: Text,
+  experiment: Experiment,
+  signal: Signal,
+  shows: Text = "bench",
+}
 
 const lessons = [
   Lesson {
@@ -57,11 +63,23 @@ const lessons = [
     },
     signal: 1.0,
   },
+  Lesson {
+    title: "A lucky limit",
+    point: "Seeing nothing, this noisy detector sets a limit of 0.85, which beats a quiet one’s 2.43. "
+      + "That’s only luck: its sensitivity is 4.80, and the quiet one’s is 2.43.",
+    experiment: Experiment {
+      background: 4.0,
+      observed: 0,
+      grid: Grid { top: 17, step: :hundredth },
+    },
+    signal: 0.85,
+    shows: "forecast",
+  },
 ]
 
 pub view Lessons() {
   <section>
-    <h2>"Five experiments to try"</h2>
+    <h2>"Six experiments to try"</h2>
     <div class="lessons">
       for lesson in lessons {
         <button class="plain panel" on.click={open(lesson)}>
@@ -78,7 +96,7 @@ pub view Lessons() {
 
 fn open(lesson: Lesson) {
   bench.show_finished(lesson.experiment, lesson.signal)
-  Window.scroll_to("bench")
+  Window.scroll_to(lesson.shows)
 }
 
 pub view Notes() {

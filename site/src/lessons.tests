@@ -16,6 +16,7 @@ test "each lesson shows what its card says" {
     ("A limit lifts off zero", "accepts 0 to 2.", "0.25 to 6.25 on this grid"),
     ("The grid runs out", "accepts 9 to 21.", "2.75 to at least 12.00"),
     ("A gap in the slice", "accepts 1 to 6.", "0.00 to 1.15 on this grid"),
+    ("A lucky limit", "accepts 0 to 8.", "0.00 ≤ μ ≤ 0.85"),
   )
   tab = open_lesson(title)
   expect tab.has_text(css("#narration"), row)
@@ -49,4 +50,33 @@ test "opening a lesson brings its belt into view" {
   tab = open_lesson("A gap in the slice")
   wait(1s)
   expect tab.bounding_box(css("#belt")).y >= 0.0
+}
+
+test "the lucky limit is far tighter than its detector's sensitivity" {
+  tab = open_lesson("A lucky limit")
+  expect tab.texts(css("#forecast .figure, #forecast .badge, #placing")) == [
+    "4.59",
+    "2.32 to 7.46",
+    "1.33 to 9.99",
+    "4.80",
+    "Expected, 90% CL",
+    "Your count is below the 95% band. A tight limit here is luck, not a better detector.",
+  ]
+  expect tab.value("Signals up to") == "17" and not tab.is_visible(css("#warning"))
+  expect tab.has_text(css(".lessons"), "a limit of 0.85, which beats a quiet one’s 2.43")
+  expect tab.has_text(css(".lessons"), "its sensitivity is 4.80, and the quiet one’s is 2.43")
+}
+
+// The panels above it change height as the lesson opens.
+test "the lucky limit brings the expected limit into view, clear of the steps" {
+  tab = open_tab("/?background=20&observed=0&confidence=cl99")
+  (width, height) = each((320, 640), (1366, 768))
+  tab.resize(width, height)
+  if each(true, false) { tab.press("s") }
+  tab.click(css(".lessons strong", text: "A lucky limit"))
+  wait(1s)
+  (steps, panel) = (tab.bounding_box(css(".controls")), tab.bounding_box(css("#forecast")))
+  expect steps.y + steps.height <= panel.y <= 100.0
+  placing = tab.bounding_box(css("#placing"))
+  expect placing.y + placing.height <= F64(height)
 }
