@@ -42,7 +42,11 @@ const lessons = [
     title: "A limit lifts off zero",
     point: "Three events on a background of one give a two-sided interval. Take one away, or ask "
       + "for 95%, and it’s an upper limit again.",
-    experiment: Experiment { background: 1.0, observed: 3 },
+    experiment: Experiment {
+      background: 1.0,
+      observed: 3,
+      grid: Grid { top: 12, step: :hundredth },
+    },
     signal: 0.0,
   },
   Lesson {

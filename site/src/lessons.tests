@@ -13,7 +13,7 @@ test "each lesson shows what its card says" {
   (title, row, limits) = each(
     ("An empty detector", "accepts 1 to 6.", "0.00 ≤ μ ≤ 2.43"),
     ("Fewer than expected", "accepts 0 to 6.", "0.00 to 0.95 on this grid"),
-    ("A limit lifts off zero", "accepts 0 to 2.", "0.25 to 6.25 on this grid"),
+    ("A limit lifts off zero", "accepts 0 to 2.", "0.11 ≤ μ ≤ 6.42"),
     ("The grid runs out", "accepts 9 to 21.", "2.75 to at least 12.00"),
     ("A gap in the slice", "accepts 1 to 6.", "0.00 to 1.15 on this grid"),
     ("A lucky limit", "accepts 0 to 8.", "0.00 ≤ μ ≤ 0.85"),
@@ -36,8 +36,10 @@ test "the empty detector's card tells its result from the number that papers quo
 
 test "the limit that lifted off zero comes down again in both ways" {
   tab = open_lesson("A limit lifts off zero")
-  if each(true, false) { tab.click("95%") } else { tab.type("Slide the observation", "2") }
-  expect tab.texts(css("#verdict")) == ["Provisional upper limit"]
+  expect tab.texts(css("#verdict")) == ["Two-sided, 90% CL"]
+  level = each("95%", "90%")
+  if level == "95%" { tab.click("95%") } else { tab.type("Slide the observation", "2") }
+  expect tab.texts(css("#verdict")) == ["Upper limit, {level} CL"]
 }
 
 test "the limit that the notes compare with the paper's holds on the finest grid" {
