@@ -15,15 +15,10 @@
 
 .meter span:last-of-type { background: var(--newest) }
 
-/* The target is marked from above and below, so that it doesn't hide a count. */
-.meter i {
-  position: absolute;
-  inset-block: -4px;
-  translate: -50%;
-  border: solid transparent;
-  border-width: 9px 4px;
-  border-block-color: var(--foreground);
-}
+/* The target is marked from above and below, and stops short of the counts' labels. */
+.meter i { position: absolute; translate: -50%; border-inline: 4px solid transparent }
+.meter .over { top: -5px; border-top: 7px solid var(--foreground) }
+.meter .under { bottom: -5px; border-bottom: 7px solid var(--foreground) }
 
 /* A sliver has no room for its count. */
 @container (max-width: 14px) {

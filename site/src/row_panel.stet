@@ -55,7 +55,8 @@ view Meter() {
       for candidate in bench.work.entered() {
         <span style.width="{width_of(candidate.probability)}%"><b>"{candidate.count}"</b></span>
       }
-      <i style.left="{width_of(row.target)}%"></i>
+      <i class="over" style.left="{width_of(row.target)}%"></i>
+      <i class="under" style.left="{width_of(row.target)}%"></i>
     </div>
   </div>
 }

@@ -1,4 +1,4 @@
-import test_tabs { css, open_tab }
+import test_tabs { BoundingBox, css, open_tab, wait }
 import ./reading { measure, struck_ranks }
 
 with test_tabs
@@ -63,7 +63,21 @@ test "on a phone, the dashed line doesn't strike through the ranks that just mis
 test "the meter is to scale" {
   tab = open_tab("/")
   expect tab.attribute(css(".meter span", text: "6"), "style")?.contains("width: 12.214%") == true
-  expect tab.attribute(css(".meter i"), "style")?.contains("left: 90%") == true
+  expect tab.attribute(css(".meter .{each("over", "under")}"), "style")?.contains("left: 90%")
+    == true
+}
+
+// In the first, the target falls on the label of 13.
+test "the meter's target mark stands clear of every count's label, and of the words above it" {
+  tab = open_tab(each("/", "/?confidence=cl68", "/?background=0&confidence=cl99&top=1"))
+  tab.resize(each(320, 1366), 768)
+  tab.click("Finish row")
+  wait(1s)
+  for mark in tab.bounding_boxes(css(".meter i")) {
+    margin = BoundingBox { ..mark, y: mark.y - 2.0, height: mark.height + 4.0 }
+    expect not tab.bounding_boxes(css(".meter b")).any(label => label.overlaps(margin))
+    expect not tab.bounding_boxes(css(".meter-title > *")).any(words => words.overlaps(mark))
+  }
 }
 
 test "the words and the outlines follow the student's background and confidence level" {
