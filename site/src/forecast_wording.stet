@@ -3,10 +3,17 @@ import ./forecast { Band, Bounds, Figure, Placing, Standing }
 import ./setup { Confidence }
 
 pub fn figure(value: Figure) -> Text {
+  claim result.contains("at least") == not value.is_complete
+  claim result.ends_with("{value.signal}") and not result.contains("≤")
+
   if value.is_complete { "{value.signal}" } else { "at least {value.signal}" }
 }
 
 pub fn band(bounds: Bounds) -> Text {
+  claim result.contains("at least")
+    == not (bounds.low.upper_end.is_complete and bounds.high.upper_end.is_complete)
+  claim not result.contains("≤")
+
   (low, high) = (bounds.low.upper_end, bounds.high.upper_end)
   if low.is_complete { "{low.signal} to {figure(high)}" } else { figure(low) }
 }
