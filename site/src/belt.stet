@@ -12,6 +12,10 @@ pub type Belt {
   claim every at in 0..@rows.size { @rows[at].signal.units == at * @grid.step.size.units }
   claim every row in @rows { row.target == @confidence.target }
   claim every row in @rows { identical(row.background, @background) }
+  // A row depends on its own signal, and not on how far the grid goes.
+  claim every row in @rows {
+    identical(row, Row(row.signal, @background, @confidence.target))
+  }
 
 pub fn Belt.new(background: Background, confidence: Confidence, grid: Grid) -> Belt {
   claim result.confidence == confidence and result.grid == grid

@@ -102,10 +102,10 @@ pub fn Forecast.new(belt: Belt) -> Forecast {
 
   // The median and the bands' ends are among them.
   claim result.picks(result.median, 500_000_000_000, belt.background)
-  claim result.picks(result.inner.low, 160_000_000_000, belt.background)
-  claim result.picks(result.inner.high, 840_000_000_000, belt.background)
-  claim result.picks(result.outer.low, 25_000_000_000, belt.background)
-  claim result.picks(result.outer.high, 975_000_000_000, belt.background)
+  claim result.picks(result.bounds(:inner).low, 160_000_000_000, belt.background)
+  claim result.picks(result.bounds(:inner).high, 840_000_000_000, belt.background)
+  claim result.picks(result.bounds(:outer).low, 25_000_000_000, belt.background)
+  claim result.picks(result.bounds(:outer).high, 975_000_000_000, belt.background)
 
   // Background alone gives one of a band's counts at least as often as the band's name says.
   claim every band: Band {
@@ -209,4 +209,28 @@ fn average(outcomes: [Outcome]) -> Figure {
     signal: Signal.units(weighted / outcomes.sum(outcome => outcome.chance)),
     is_complete: outcomes.all(outcome => outcome.upper_end.is_complete),
   }
+}
+
+// Whether `tall` is the same belt as `short`, carried on to a top that's at least as high.
+spec fn is_extension(short: Belt, tall: Belt) -> Bool {
+  identical(short.background, tall.background)
+    and short.confidence == tall.confidence
+    and short.grid.step == tall.grid.step
+    and short.grid.top <= tall.grid.top
+}
+
+// That goes for a count that no row contains too, so "at least" never overstates its upper end.
+pub proof fn extending_lowers_no_upper_end(
+  short: Belt,
+  tall: Belt,
+  count: Int,
+  before: Figure,
+  after: Figure,
+) {
+  require is_extension(short, tall)
+  require is_upper_end(before, short, count) and is_upper_end(after, tall, count)
+  claim after.signal >= before.signal
+
+  prove short.rows.size <= tall.rows.size
+  prove every at in 0..short.rows.size { identical(short.rows[at], tall.rows[at]) }
 }
