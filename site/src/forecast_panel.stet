@@ -1,5 +1,6 @@
 // The limit that background alone would give, which is quoted beside a result.
 import icons
+import page { Window }
 import ./bench
 import ./forecast { Band }
 import ./forecast_chart { ForecastChart }
@@ -16,12 +17,18 @@ pub view ForecastPanel() {
         <ForecastChart/>
       </div>
     } else {
-      <Locked icon={icons.telescope}>
+      <Locked icon={icons.telescope} on.finish={finish_belt()}>
         "With a finished belt, you can slice at every count that background alone would give, and "
         "see what limit is typical."
       </Locked>
     }
   </section>
+}
+
+// The simulation above this panel opens too, which on a phone would push the figures out of sight.
+fn finish_belt() {
+  bench.make(:slice)
+  Window.scroll_to("forecast")
 }
 
 view Summary() {

@@ -15,7 +15,7 @@ pub view TrialsPanel() {
     if bench.work.is_belt_finished() {
       <Trials/>
     } else {
-      <Locked icon={icons.dices}>
+      <Locked icon={icons.dices} on.finish={bench.make(:slice)}>
         "With a finished belt, you can run the experiment {trial_count} times on a signal that you "
         "know, and count how many of the intervals catch it."
       </Locked>
