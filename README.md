@@ -7,8 +7,8 @@ are experimental, and has only been tried in Chromium.
 Enter the expected background and the events observed. **Next count** admits one count to the open
 row, **Next row** stacks a whole row, and **Play** does the rest. **Finish and slice** reads the
 interval at your observation. Click or drag on the belt to reopen any row. Further down are the
-row's arithmetic, a hundred simulated repeats of the experiment, five cases to try, and the keys.
-The address holds the experiment, so it can be shared.
+row's arithmetic, a hundred simulated repeats of the experiment, the limit that background alone
+would give, six cases to try, and the keys. The address holds the experiment, so it can be shared.
 
     stet run --watch    # serves it at http://127.0.0.1:8080, with Node 22.15 or later
     stet test           # runs the tests, some of them in Chromium
@@ -39,6 +39,7 @@ The address holds the experiment, so it can be shared.
 - The expected limit has its own badge. It's "Incomplete" if any figure is, and one press of its
   "Extend the grid" completes them all. Otherwise it's "Provisional" on steps coarser than 0.01, and
   "Expected" on that step.
+- Its "Finish the belt" slices too, as the simulation's does, and keeps the panel in view.
 - While the belt is sliced, the observed count is placed among the counts that bound the bands, ends
   included. One that's below a band is called lucky.
 - Zero isn't an edge of the grid, since no signal is lower. An interval that reaches it can be
@@ -75,21 +76,26 @@ return. Probabilities are whole parts in a trillion, rounded down, so their sums
 | A count far below the background gets a warning (`conclusion.stet`) | There's a warning just when the computed chance of that count or fewer is under 1%. | Computing that chance, and the warning's words and figure, are only tested. |
 | The chart shows the belt (`belt.stet`) | The runs of cells to draw cover just the rows that contain their count. | Where they're drawn is tested. |
 | Intervals keep their promise (`coverage.stet`) | If any tested signal is the true one, the interval contains it with at least the requested probability. The long-run figure adds up just the ranked counts whose intervals do. A simulated experiment has the belt's interval and verdict for its count. | A signal between rows can be caught far less often, which is why a coarse grid's interval is provisional. That the simulated counts are Poisson is tested. |
+| The expected figures come from this belt (`forecast.stet`) | The median and the bands' ends are the upper ends of the 50%, 16%, 84%, 2.5% and 97.5% counts. Each is the highest signal whose row has that count, or else the grid's top. The sensitivity is the average of the upper ends by chance, from zero through the 99.99% count, rounded down. They're worked out from the belt alone, which has no observed count or open row. | Computing the chances is only tested. |
+| A band holds as much as its name says (`forecast.stet`) | Background alone gives one of the band's counts at least that often. | That those counts' upper ends lie within the band, because a higher count never has a lower one, is only tested. |
+| The grid shows through in them (`forecast.stet`, `forecast_wording.stet`) | A figure is written with "at least" just when an interval that it uses is incomplete, and never with "≤". They count as incomplete just when an averaged interval is, and as final just when none is and the step is 0.01. A taller grid lowers no count's upper end, and the panel's extension keeps the step. | It's only tested that a taller grid never lowers the sensitivity or changes a complete figure, and that one extension completes them all. So are the numbers as written, the badge's words, and the Chernoff bound behind "complete". |
+| The student's count is placed among the bands (`forecast.stet`) | It's inside the 68% band just when it's among that band's counts, ends included, and otherwise is below or above the widest band that it's outside. | The sentences are tested. |
 
 No proof covers a view or a handler, so it's only tested that the page gives these rules the
 student's experiment and shows their answers.
 
-- **The arithmetic** is compared with the paper's Table I and some of its intervals, though
-  those figures haven't been checked against a copy of it.
-  `model.tests` compares every row and interval of generated and extreme experiments with a slow,
-  plain construction, which shares no arithmetic with the page, ranks 200 counts in every row, and
-  needs no Chernoff bound. It checks the warning for every count too, and on both sides of the
-  background at which it begins.
+- **The arithmetic** is compared with the paper's Table I and some of its intervals, though those
+  figures haven't been checked against a copy of it. `model.tests` compares every row, interval and
+  expected figure of generated and extreme experiments with a slow, plain construction, which shares
+  no arithmetic with the page, ranks 200 counts in every row, and needs no Chernoff bound. It checks
+  the warning for every count too, and on both sides of the background at which it begins.
 - **Page tests** read back the figures, the table and the charts, and try the fields, keys,
   dragging, playback and address. `bench.tests` makes generated changes to the experiment, and
-  checks the interval and the warning after each. `plot.tests` checks that no label of the belt or a
-  row's charts covers another, that the interval's labels stand clear of the sliced column and the
-  observation's line, and that the ratio chart's dashed line strikes through no rank.
+  checks the interval, the warning and the expected figures after each. `plot.tests` checks that no
+  label of the belt or a row's charts covers another, that the interval's labels stand clear of the
+  sliced column and the observation's line, and that the ratio chart's dashed line strikes through
+  no rank. `forecast_chart.tests` checks that no label of the expected limit covers another or
+  leaves its panel, and `row_panel.tests` that the meter's target mark touches none.
 - **Checked at run time:** that a row can be filled, that a probability is from 0 to 1, that a
   ratio is a number, that a mean is small enough to rank, and that a row which a handler asks for is
   on the belt.
@@ -99,4 +105,5 @@ student's experiment and shows their answers.
 The table is `extra/data_table`, and the page also uses Stet's look, icons, shortcuts and toasts.
 It leaves out `extra/zoomable`, since a drag on the belt picks a row and the grid sets the scale,
 and `extra/panes` and tabs, since the row and the belt are meant to be seen together. It has no
-tooltips, since its explanations have to show on a touch screen too. The charts are plain SVG.
+tooltips, since its explanations have to show on a touch screen too. The charts are plain SVG. The
+four expected figures are a list of terms, and not a table, since there's nothing to sort.
