@@ -42,6 +42,18 @@ would give, six cases to try, and the keys. The address holds the experiment, so
 - Its "Finish the belt" slices too, as the simulation's does, and keeps the panel in view.
 - While the belt is sliced, the observed count is placed among the counts that bound the bands, ends
   included. One that's below a band is called lucky.
+- **The exposure changes no row and no figure in events,** and keeps the student's place. It's in
+  tonne-years after efficiency, and there's none until one is entered. A lesson takes it away.
+- **A rate belongs to the experiment on the screen.** With an exposure, a sliced interval and the
+  sensitivity each have one, which is the figure as shown, divided by the exposure. Everything else
+  stays in events.
+- **A rate is no more fit to quote than its figure.** Only a final interval's has "≤". A provisional
+  one's is "0 to 3.67 events per tonne-year on this grid", an incomplete interval's or sensitivity's
+  says "at least", and a count that no row contains has none.
+- A rate is rounded to the nearest three significant figures, with halves going up. It's in plain
+  decimals with its trailing zeros, and zero is "0".
+- The exposure is from 0.001 to 1000, with no exponent, and at most three digits after its point or
+  comma. So "1,000" is one tonne-year, and "1e2" and "2.5000" are refused.
 - Zero isn't an edge of the grid, since no signal is lower. An interval that reaches it can be
   complete.
 - A grid that ends in a gap is incomplete, since a row above it would contain the count again. So is
