@@ -17,6 +17,7 @@ pub fn read() -> Reading {
       top: part("top", setup.read_top, edit refused) else usual.grid.top,
       step: part("step", Step.from_name, edit refused) else usual.grid.step,
     },
+    exposure: part("exposure", setup.read_exposure, edit refused),
   }
 
   Reading { experiment, refused }
@@ -24,10 +25,12 @@ pub fn read() -> Reading {
 
 pub fn write(experiment: Experiment) {
   if read() == (Reading { experiment }) { return }
-  Experiment { background, observed, confidence, grid } = experiment
-  router.replace(
-    "?background={background}&observed={observed}&confidence={confidence.name}&top={grid.top}&step={grid.step.name}"
-  )
+  Experiment { background, observed, confidence, grid, exposure } = experiment
+  in_events: Href = "?background={background}&observed={observed}&confidence={confidence.name}&top={grid.top}&step={grid.step.name}"
+  match exposure {
+    some(given) => router.replace("{in_events}&exposure={setup.exposure_text(given)}")
+    none => router.replace(in_events)
+  }
 }
 
 fn part<T: Owned>(name: Str, parse: fn(Str) -> T?, edit refused: List<Text>) -> T? {

@@ -17,6 +17,31 @@ test "the experiment outlasts a reload" {
   expect tab.is_visible("needs 95%")
 }
 
+test "the address has the exposure just while there is one" {
+  (tab, usual) = (open_tab("/"), "/?background=3&observed=4&confidence=cl90&top=12&step=quarter")
+  for (typed, kept) in [("2,5", "2.5"), ("1000", "1000"), ("0.010", "0.01")] {
+    enter(tab, "Exposure", typed)
+    wait(1s)
+    expect tab.address() == "{usual}&exposure={kept}"
+    tab.reload()
+    expect tab.value("Exposure") == kept
+  }
+
+  enter(tab, "Exposure", "")
+  wait(1s)
+  expect tab.address() == usual
+  tab.reload()
+  expect tab.value("Exposure") == "" and not tab.screen().contains("can’t be used")
+}
+
+test "an address with an unusable exposure has none, says so, and is put right" {
+  tab = open_tab("/?observed=6&exposure={each("0", "1.2345", "")}")
+  wait(1s)
+  expect tab.value("Exposure") == ""
+  expect tab.screen().contains("The address’s “exposure” can’t be used")
+  expect tab.address() == "/?background=3&observed=6&confidence=cl90&top=12&step=quarter"
+}
+
 test "the parts of an address that make no sense are ignored" {
   tab = open_tab("/?background=-4&observed=6&confidence=sure&top=9999&step=0")
   tab.click("Finish and slice")

@@ -7,7 +7,7 @@ import ./construction { Construction }
 import ./forecast { Forecast }
 import ./interval
 import ./row { Signal }
-import ./setup { Background, Confidence, Experiment, Grid, Observed }
+import ./setup { Background, Confidence, Experiment, Exposure, Grid, Observed }
 
 pub type Move =
   | start_over
@@ -20,6 +20,7 @@ pub type Move =
 
 pub var work = opening(address.read().experiment)
 pub var observed: Observed = address.read().experiment.observed
+pub var exposure: Exposure? = address.read().experiment.exposure
 pub var is_playing = false
 
 live experiment = Experiment {
@@ -27,6 +28,7 @@ live experiment = Experiment {
   observed: @observed,
   confidence: @work.belt.confidence,
   grid: @work.belt.grid,
+  exposure: @exposure,
 }
 
 pub live found = interval.slice(@work.belt, @observed)
@@ -117,12 +119,14 @@ task play {
 // Shows an experiment's sliced belt, with the row for `signal` open.
 pub fn show_finished(experiment: Experiment, signal: Signal) {
   @observed = experiment.observed
+  @exposure = experiment.exposure
   rebuild(experiment.background, experiment.confidence, experiment.grid)
   show_row(experiment.grid.row_at_or_below(signal))
   make(:slice)
 }
 
 pub fn set_observed(count: Observed) { @observed = count }
+pub fn set_exposure(given: Exposure?) { @exposure = given }
 
 pub fn set_background(background: Background) {
   rebuild(background, @work.belt.confidence, @work.belt.grid)

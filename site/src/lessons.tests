@@ -82,3 +82,11 @@ test "the lucky limit brings the expected limit into view, clear of the steps" {
   placing = tab.bounding_box(css("#placing"))
   expect placing.y + placing.height <= F64(height)
 }
+
+test "a lesson takes the exposure away, even one that's still being typed" {
+  tab = open_tab("/?exposure=2.5")
+  if each(true, false) { tab.type("Exposure", "7") }
+  tab.click(css(".lessons strong", text: "The grid runs out"))
+  wait(1s)
+  expect tab.value("Exposure") == "" and not tab.address().contains("exposure")
+}

@@ -5,10 +5,16 @@ import ./row { Signal, Target }
 pub const max_background = 20.0
 pub const max_observed = 30
 pub const max_top = 50
+pub const min_exposure: TonneYears = 0.001
+pub const max_exposure: TonneYears = 1000
 
 pub type Background = F64 where 0.0 <= it <= max_background
 pub type Observed = Int where 0 <= it <= max_observed
 pub type Top = Int where 1 <= it <= max_top
+
+// It's a decimal so that dividing by it is exact.
+pub type TonneYears = Decimal(3)
+pub type Exposure = TonneYears where min_exposure <= it <= max_exposure
 
 pub table Confidence | label: Str | target: Target {
   cl68               | "68.27%"   | 682_700_000_000
@@ -51,6 +57,7 @@ pub data Experiment {
   observed: Observed = 4,
   confidence: Confidence = :cl90,
   grid: Grid = Grid { top: 12, step: :quarter },
+  exposure: Exposure? = none,
 }
 
 // Some keypads have only a decimal comma.
@@ -60,3 +67,14 @@ pub fn read_background(text: Str) -> Background? {
 
 pub fn read_observed(text: Str) -> Observed? { Observed.of(try text.to_int()) }
 pub fn read_top(text: Str) -> Top? { Top.of(try text.to_int()) }
+
+pub fn read_exposure(text: Str) -> Exposure? {
+  number = text.replace(",", ".")
+
+  // A Decimal would also read an exponent, or zeros past its last place.
+  places = number.cut('.').1?.size else 0
+  if places > 3 or number.lower_ascii().has('e') { return none }
+  Exposure.of(try TonneYears.read(number))
+}
+
+pub fn exposure_text(exposure: Exposure) -> Text { exposure.text().without_trailing_zeros() }

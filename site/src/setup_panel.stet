@@ -7,6 +7,7 @@ pub view SetupPanel() {
   <section class="panel setup" aria-label="The experiment">
     <BackgroundField/>
     <ObservedField/>
+    <ExposureField/>
     <ConfidenceChoice/>
     <div class="grid-fields"><GridFields/></div>
   </section>
@@ -52,6 +53,20 @@ view ObservedField() {
       on.keydown={keep_arrows(event)}
       on.input={bench.set_observed(value)}
     />
+  </div>
+}
+
+view ExposureField() {
+  <div class="with-unit">
+    <label for="exposure">"Exposure"</label>
+    <NumberField
+      inputmode="decimal"
+      id="exposure"
+      aria-describedby="exposure-unit"
+      text={bench.exposure.map(setup.exposure_text) else ""}
+      on.enter={enter_exposure(value)}
+    />
+    <small id="exposure-unit" class="muted">"tonne-years after efficiency"</small>
   </div>
 }
 
@@ -110,6 +125,20 @@ fn enter_observed(text: Str) {
     bench.set_observed(observed)
   } else {
     refuse("Enter a whole number from 0 to {setup.max_observed} for the events observed.")
+  }
+}
+
+fn enter_exposure(text: Str) {
+  exposure = setup.read_exposure(text)
+  if exposure is not none or text.is_empty() {
+    bench.set_exposure(exposure)
+  } else {
+    (least, most) =
+      (setup.exposure_text(setup.min_exposure), setup.exposure_text(setup.max_exposure))
+    refuse(
+      "Enter a number from {least} to {most} for the exposure, with at most three decimal places, "
+        + "or leave it empty."
+    )
   }
 }
 

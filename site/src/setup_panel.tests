@@ -45,3 +45,30 @@ test "an entry that makes no sense is explained, and changes nothing" {
   expect tab.value(field) == before
   expect tab.texts(css("#held, #stacked")) == ["The row holds 62.46%", "20 of 49 rows"]
 }
+
+test "an exposure that makes no sense is explained, and leaves the exposure as it was" {
+  (tab, before) = (open_tab("/"), each("5", ""))
+  enter(tab, "Exposure", before)
+  expect not tab.screen().contains("Enter a number")
+  enter(tab, "Exposure", each("0", "-1", "1000.001", "0.0005", "1.2345", "lots"))
+  expect tab.screen().contains("from 0.001 to 1000 for the exposure, with at most three decimal")
+  expect tab.value("Exposure") == before
+}
+
+test "an exposure keeps the student's place" {
+  tab = open_tab("/")
+  expect tab.value("Exposure") == ""
+  tab.click("Next count")
+  shown = css("#row-title, .meter b, #held, #narration, #stacked, #result")
+  place = tab.texts(shown)
+  for text in ["2", "1000", ""] {
+    enter(tab, "Exposure", text)
+    expect tab.value("Exposure") == text and tab.texts(shown) == place
+  }
+}
+
+test "the longest exposure can be read in its field, on a phone too" {
+  tab = open_tab("/?exposure=888.888")
+  tab.resize(each(320, 1366), 768)
+  expect not tab.overflows_horizontally(css("html, .setup, #exposure, #exposure-unit"))
+}
