@@ -1,0 +1,35 @@
+// Divides a number of events by the exposure, and writes it to three significant figures.
+import ./row { Signal }
+import ./setup { Exposure }
+
+pub const unit = "events per tonne-year"
+
+// Rates are counted in ten-millionths, since the lowest but zero is 0.0000100.
+const most_places = 7
+const one = 10_000_000
+
+// Three figures, what the last of them is worth, and how far past the point it stands.
+data Rounded { figures: Int, last_place: Int, places: Int }
+
+pub fn written(signal: Signal, exposure: Exposure) -> Text {
+  if signal == 0 { return "0" }
+  Rounded { figures, last_place, places } = rounded(signal, exposure)
+  value = figures * last_place
+  if places <= 0 { return "{value / one}" }
+  "{value / one}.{(value % one / last_place).zero_pad(places)}"
+}
+
+// Halves go up. The signal and the exposure are whole numbers of their units, so nothing else
+// rounds.
+fn rounded(signal: Signal, exposure: Exposure) -> Rounded {
+  // The signal is in hundredths, and the exposure in thousandths.
+  dividend = signal.units * 10 * one
+  var last_place = 1, places = most_places
+  loop {
+    divisor = exposure.units * last_place
+    figures = (2 * dividend + divisor) / (2 * divisor)
+    if figures < 1000 { return Rounded { figures, last_place, places } }
+    last_place *= 10
+    places -= 1
+  }
+}
