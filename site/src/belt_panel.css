@@ -9,7 +9,7 @@
 
 .question { flex: 1 1 14rem }
 .question strong { display: block }
-.explanation, #warning { flex-basis: 100% }
+#rates, .explanation, #warning { flex-basis: 100% }
 #warning { padding: 0.3rem 0.6rem }
 .end { margin-left: auto }
 
@@ -19,3 +19,9 @@ button:hover { filter: brightness(0.94) }
 .badge:not(.warning, .provisional) { background: var(--card) }
 
 #limits { color: var(--observed); font: 700 1.6rem / 1.2 var(--font-heading) }
+#rates { color: var(--observed); font: 700 1.05rem / 1.2 var(--font-heading) }
+
+/* Where there's room, the badge and the button stay beside the interval, over its rate. */
+@media (min-width: 40rem) {
+  #rates, .explanation, #warning { order: 1 }
+}

@@ -31,6 +31,9 @@ view Invitation() {
 
 view Conclusion() {
   <p id="limits">{conclusion.limits(bench.work.belt, bench.found, bench.verdict)}</p>
+  if conclusion.rates(bench.work.belt, bench.found, bench.verdict, bench.exposure) is some(rates) {
+    <p id="rates">{rates}</p>
+  }
   <span
     id="verdict"
     class="badge"

@@ -15,6 +15,7 @@ type KeyIndex = Int where 0 <= it <= 3
 type Change =
   | background(Tenths)
   | observed(Observed)
+  | exposure(Exposure?)
   | confidence(Confidence)
   | top(LowTop)
   | step(CoarseStep)
@@ -32,6 +33,10 @@ fn apply(change: Change, tab: BrowserTab, edit asked: Experiment) {
     :observed(count) => {
       asked.observed = count
       enter(tab, "Events observed", "{count}")
+    }
+    :exposure(given) => {
+      asked.exposure = given
+      enter(tab, "Exposure", given.map(years => years.text()) else "")
     }
     :confidence(confidence) => {
       asked.confidence = confidence
@@ -72,15 +77,19 @@ fn expect_conclusion(tab: BrowserTab, asked: Experiment) {
     forecast_wording.figure(foreseen.sensitivity),
     forecast_wording.badge(foreseen.standing, asked.confidence),
   ]
+  expect tab.texts(css("#rates")).first() == conclusion.rates(fresh, span, judged, asked.exposure)
+  expect tab.texts(css("#forecast .rate")).first()
+    == asked.exposure.map(given => forecast_wording.figure_as_rate(foreseen.sensitivity, given))
 }
 
 fn follow(changes: [Change]) {
-  tab = open_tab("/?background=1.5&observed=7&confidence=cl95&top=14&step=half")
+  tab = open_tab("/?background=1.5&observed=7&confidence=cl95&top=14&step=half&exposure=0.7")
   var asked = Experiment {
     background: 1.5,
     observed: 7,
     confidence: :cl95,
     grid: Grid { top: 14, step: :half },
+    exposure: 0.7,
   }
 
   tab.press("s")
@@ -92,7 +101,9 @@ fn follow(changes: [Change]) {
 }
 
 test "each field changes its own part of the experiment, and no other" {
-  follow([:background(5), :observed(3), :confidence(:cl99), :top(13), :step(0), :reload])
+  follow([
+    :exposure(2.5), :background(5), :observed(3), :confidence(:cl99), :top(13), :step(0), :reload,
+  ])
 }
 
 test "after any changes, the limits are those of the experiment asked for" (changes: Changes) {

@@ -2,8 +2,9 @@
 import ./belt { Belt }
 import ./interval { Interval, Verdict }
 import ./poisson { one_percent }
+import ./rate
 import ./row { Signal }
-import ./setup { Background, Confidence, Observed }
+import ./setup { Background, Confidence, Exposure, Observed }
 import ./wording { percentage }
 
 pub fn badge(verdict: Verdict, confidence: Confidence) -> Text {
@@ -24,6 +25,16 @@ pub fn limits(belt: Belt, found: Interval?, verdict: Verdict) -> Text {
   (lower, upper) = (belt.rows[span.first].signal, belt.rows[span.last].signal)
   if verdict.is_provisional { return "{lower} to {upper} on this grid" }
   if verdict.is_complete { "{lower} ≤ μ ≤ {upper}" } else { "{lower} to at least {upper}" }
+}
+
+// The same interval for each tonne-year. It's no more fit to quote than it is in events.
+pub fn rates(belt: Belt, found: Interval?, verdict: Verdict, exposure: Exposure?) -> Text? {
+  (span, divisor) = (try found, try exposure)
+  lower = rate.written(belt.rows[span.first].signal, divisor)
+  upper = rate.written(belt.rows[span.last].signal, divisor)
+  if verdict.is_provisional { return "{lower} to {upper} {rate.unit} on this grid" }
+  if not verdict.is_complete { return "{lower} to at least {upper} {rate.unit}" }
+  "{lower} ≤ rate ≤ {upper} {rate.unit}"
 }
 
 // What the chart writes at the interval's upper end.

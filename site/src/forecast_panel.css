@@ -21,6 +21,7 @@ dl > div {
 dt { color: var(--foreground); font-size: 1rem; font-weight: 600 }
 dd { margin: 0 }
 .figure { font: 700 1.2rem / 1.3 var(--font-heading) }
+.rate { flex-basis: 100%; font: 700 0.95rem / 1.3 var(--font-heading); text-align: end }
 .note { flex-basis: 100%; font-size: 0.8rem }
 
 .standing { display: flex; flex-wrap: wrap; align-items: center; gap: 0.25rem 0.75rem }

@@ -59,17 +59,18 @@ view Figures() {
         "For counts from {bounds.low.count} to {bounds.high.count}."
       </Line>
     }
-    <Line name="Sensitivity" figure={forecast_wording.figure(bench.expected.sensitivity)}>
+    <Line name="Sensitivity" figure={forecast_wording.figure(bench.expected.sensitivity)} rate={bench.exposure.map(given => forecast_wording.figure_as_rate(bench.expected.sensitivity, given))}>
       "The average by chance, through a count of {bench.expected.outcomes.size - 1}. "
       <strong>"This is the figure for comparing detectors."</strong>
     </Line>
   </dl>
 }
 
-view Line(name: Str, figure: Str, children: view()) {
+view Line(name: Str, figure: Str, rate: Text? = none, children: view()) {
   <div>
     <dt>{name}</dt>
     <dd class="figure">{figure}</dd>
+    if rate is some(text) { <dd class="rate">{text}</dd> }
     <dd class="note muted">children()</dd>
   </div>
 }

@@ -1,12 +1,18 @@
 // Puts the expected limit into words.
 import ./forecast { Band, Bounds, Figure, Placing, Standing }
-import ./setup { Confidence }
+import ./rate
+import ./setup { Confidence, Exposure }
 
 pub fn figure(value: Figure) -> Text {
   claim result.contains("at least") == not value.is_complete
   claim result.ends_with("{value.signal}") and not result.contains("≤")
 
   if value.is_complete { "{value.signal}" } else { "at least {value.signal}" }
+}
+
+pub fn figure_as_rate(value: Figure, exposure: Exposure) -> Text {
+  quotient = "{rate.written(value.signal, exposure)} {rate.unit}"
+  if value.is_complete { quotient } else { "at least {quotient}" }
 }
 
 pub fn band(bounds: Bounds) -> Text {

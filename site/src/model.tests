@@ -6,14 +6,17 @@ import ./conclusion
 import ./forecast { Forecast }
 import ./forecast_wording
 import ./interval
+import ./rate
 import ./reading
 import ./row { Signal }
-import ./setup { Background, Confidence, Grid, Step, Top }
+import ./setup { Background, Confidence, Exposure, Grid, Step, Top }
 
 const counts = 200
 const highest_signal = 60
+const compared_exposure: Exposure = 0.7
 
 type Thousandths = Int where 0 <= it <= 20_000
+type Hundredths = Int where 1 <= it <= 5000
 
 fn chances(mean: F64) -> List<F64> {
   var terms: List<F64> = [(-mean).exp()]
@@ -58,6 +61,45 @@ fn plain_limits(rows: [PlainRow], grid: Grid, observed: Int) -> Text {
   is_complete = signals.all(signal => signal.units < grid.top * 100)
   if not is_complete { return "{lower} to at least {upper}" }
   if grid.step.size > 0.01 { "{lower} to {upper} on this grid" } else { "{lower} ≤ μ ≤ {upper}" }
+}
+
+// Long division, a digit at a time, as a student would do it.
+fn plain_rate(hundredths: Int, thousandths: Int) -> Text {
+  if hundredths == 0 { return "0" }
+  var rest = hundredths * 10, divisor = thousandths, whole_digits = 1
+  while rest >= divisor * 10 {
+    divisor *= 10
+    whole_digits += 1
+  }
+
+  while rest < divisor {
+    rest *= 10
+    whole_digits -= 1
+  }
+
+  var figures = 0
+  for _ in 0..3 {
+    figures = figures * 10 + rest / divisor
+    rest = rest % divisor * 10
+  }
+
+  if rest / divisor >= 5 { figures += 1 }
+  if figures == 1000 { whole_digits += 1 }
+  digits = if figures == 1000 { "100" } else { "{figures}" }
+  if whole_digits <= 0 { return "0.{"0".repeat(-whole_digits)}{digits}" }
+  if whole_digits >= 3 { return digits + "0".repeat(whole_digits - 3) }
+  "{digits[..whole_digits]}.{digits[whole_digits..]}"
+}
+
+// Each figure of a written result, divided by the exposure.
+fn plain_rates(in_events: Str, exposure: Exposure) -> Text {
+  words = in_events.replace("μ", "rate").replace(" on this grid", "").words().list().map(word => {
+    events = word.to_float() else return "{word}"
+    plain_rate(reading.whole(events * 100.0), exposure.units)
+  })
+
+  caveat = if in_events.ends_with("on this grid") { " on this grid" } else { "" }
+  "{words.join(" ")} events per tonne-year{caveat}"
 }
 
 // A count's upper end in hundredths, and whether its interval is complete.
@@ -118,6 +160,8 @@ fn compare_forecast(belt: Belt, plain: [PlainRow]) {
   ]
   expect forecast_wording.badge(expected.standing, belt.confidence)
     == plain_badge(figures, belt.confidence, belt.grid.step)
+  expect forecast_wording.figure_as_rate(expected.sensitivity, compared_exposure)
+    == plain_rates(figures[3], compared_exposure)
 }
 
 fn compare(background: Background, confidence: Confidence, grid: Grid) {
@@ -133,7 +177,14 @@ fn compare(background: Background, confidence: Confidence, grid: Grid) {
 
   for observed in 0..=setup.max_observed {
     (found, verdict) = (interval.slice(belt, observed), interval.judge(belt, observed))
-    expect conclusion.limits(belt, found, verdict) == plain_limits(plain, grid, observed)
+    limits = plain_limits(plain, grid, observed)
+    expect conclusion.limits(belt, found, verdict) == limits
+    expect conclusion.rates(belt, found, verdict, compared_exposure)
+      == if limits == "No interval yet" {
+        none
+      } else {
+        some(plain_rates(limits, compared_exposure))
+      }
   }
 
   compare_forecast(belt, plain)
@@ -195,4 +246,16 @@ test "each count's warning begins just where its chance falls under 1%" {
 
   expect conclusion.warning(quiet - 1e-12, observed) is none
   expect conclusion.warning(warned + 1e-12, observed)?.contains("only 0.999% of") == true
+}
+
+test "a rate agrees with long division" (hundredths: Hundredths, exposure: Exposure) {
+  expect rate.written(Signal.units(hundredths), exposure) == plain_rate(hundredths, exposure.units)
+}
+
+test "so does that of every signal, for exposures of each size" {
+  exposure: Exposure = each(0.001, 0.007, 0.02, 0.3, 2, 16, 999.999, 1000)
+  for hundredths in 1..=5000 {
+    expect rate.written(Signal.units(hundredths), exposure)
+      == plain_rate(hundredths, exposure.units)
+  }
 }

@@ -1,31 +1,5 @@
-type Hundredths = Int where 1 <= it <= 5000
-
-// Long division, a digit at a time, as a student would do it. It shares nothing with the page.
-fn plain_rate(hundredths: Int, thousandths: Int) -> Text {
-  var rest = hundredths * 10, divisor = thousandths, whole_digits = 1
-  while rest >= divisor * 10 {
-    divisor *= 10
-    whole_digits += 1
-  }
-
-  while rest < divisor {
-    rest *= 10
-    whole_digits -= 1
-  }
-
-  var figures = 0
-  for _ in 0..3 {
-    figures = figures * 10 + rest / divisor
-    rest = rest % divisor * 10
-  }
-
-  if rest / divisor >= 5 { figures += 1 }
-  if figures == 1000 { whole_digits += 1 }
-  digits = if figures == 1000 { "100" } else { "{figures}" }
-  if whole_digits <= 0 { return "0.{"0".repeat(-whole_digits)}{digits}" }
-  if whole_digits >= 3 { return digits + "0".repeat(whole_digits - 3) }
-  "{digits[..whole_digits]}.{digits[whole_digits..]}"
-}
+import test_tabs { BrowserTab, css, open_tab, wait }
+import ./reading { enter, in_forecast, in_result }
 
 test "a rate has three figures in plain decimals, from the lowest to the highest" {
   expect written(0.01, 1000) == "0.0000100"
@@ -58,13 +32,96 @@ test "a rate that rounds up to a power of ten still has three figures" {
   expect written(19.99, 0.02) == "1000"
 }
 
-test "a rate agrees with long division" (hundredths: Hundredths, exposure: Exposure) {
-  expect written(Signal.units(hundredths), exposure) == plain_rate(hundredths, exposure.units)
+// The result and its rate, and then the sensitivity and its rate.
+fn shown(tab: BrowserTab) -> List<Text> {
+  tab.texts(css("#limits, #rates, #forecast dl > :last-child .figure, #forecast .rate"))
 }
 
-test "so does that of every signal, for exposures of each size" {
-  exposure: Exposure = each(0.001, 0.007, 0.02, 0.3, 2, 16, 999.999, 1000)
-  for hundredths in 1..=5000 {
-    expect written(Signal.units(hundredths), exposure) == plain_rate(hundredths, exposure.units)
+fn open_lesson(tab: BrowserTab, title: Str) { tab.click(css(".lessons strong", text: title)) }
+
+test "an exposure adds both rates, and emptying its field takes them away" with test_tabs {
+  tab = open_tab("/")
+  open_lesson(tab, "An empty detector")
+  expect tab.value("Exposure") == "" and shown(tab) == ["0.00 ≤ μ ≤ 2.43", "2.43"]
+  for (exposure, quotient) in [
+    ("3", "0.810"), ("0.9", "2.70"), ("0.001", "2430"), ("1000", "0.00243"),
+  ] {
+    enter(tab, "Exposure", exposure)
+    expect shown(tab) == [
+      "0.00 ≤ μ ≤ 2.43",
+      "0 ≤ rate ≤ {quotient} events per tonne-year",
+      "2.43",
+      "{quotient} events per tonne-year",
+    ]
   }
+
+  enter(tab, "Exposure", "")
+  expect shown(tab) == ["0.00 ≤ μ ≤ 2.43", "2.43"]
+}
+
+test "only the result's rate follows the count, and both go with Start over" with test_tabs {
+  tab = open_tab("/?top=20&step=hundredth")
+  tab.press("s")
+  enter(tab, "Exposure", "1.5")
+  expect shown(tab) == ["0.00 ≤ μ ≤ 5.59", "0 ≤ rate ≤ 3.73 {unit}", "4.40", "2.93 {unit}"]
+  enter(tab, "Events observed", "1")
+  expect shown(tab) == ["0.00 ≤ μ ≤ 1.87", "0 ≤ rate ≤ 1.25 {unit}", "4.40", "2.93 {unit}"]
+  tab.click("Start over")
+  expect shown(tab).is_empty() and tab.value("Exposure") == "1.5"
+}
+
+test "the rates outlast a reload, and don't carry over to the next lesson" with test_tabs {
+  tab = open_tab("/")
+  open_lesson(tab, "A limit lifts off zero")
+  enter(tab, "Exposure", "2,5")
+  lifted: List<Text> = ["0.11 ≤ μ ≤ 6.42", "0.0440 ≤ rate ≤ 2.57 {unit}", "3.26", "1.30 {unit}"]
+  expect shown(tab) == lifted
+  wait(1s)
+  expect tab.address().ends_with("&exposure=2.5")
+  tab.reload()
+  expect tab.value("Exposure") == "2.5" and shown(tab).is_empty()
+  tab.press("s")
+  expect shown(tab) == lifted
+
+  open_lesson(tab, "A lucky limit")
+  expect tab.value("Exposure") == "" and shown(tab) == ["0.00 ≤ μ ≤ 0.85", "4.80"]
+  enter(tab, "Exposure", "5")
+  expect shown(tab) == ["0.00 ≤ μ ≤ 0.85", "0 ≤ rate ≤ 0.170 {unit}", "4.80", "0.960 {unit}"]
+  expect tab.has_text(css("#placing"), "Your count is below the 95% band.")
+}
+
+test "a rate is provisional or incomplete just as its figure is" with test_tabs {
+  tab = open_tab("/?observed=10&top=2&exposure=2")
+  tab.press("s")
+  expect shown(tab) == ["No interval yet", "at least 1.90", "at least 0.950 {unit}"]
+  enter(tab, "Signals up to", "12")
+  expect shown(tab) == [
+    "2.75 to at least 12.00",
+    "1.38 to at least 6.00 {unit}",
+    "at least 4.28",
+    "at least 2.14 {unit}",
+  ]
+  tab.click(in_forecast("Extend the grid"))
+  expect shown(tab)
+    == ["2.75 to 13.50 on this grid", "1.38 to 6.75 {unit} on this grid", "4.28", "2.14 {unit}"]
+  tab.click(in_result("Refine to 0.01"))
+  expect shown(tab) == ["2.64 ≤ μ ≤ 13.50", "1.32 ≤ rate ≤ 6.75 {unit}", "4.40", "2.20 {unit}"]
+}
+
+test "the sensitivity's rate waits for a finished belt, and the result's for a slice"
+    with test_tabs {
+  tab = open_tab("/?exposure=2")
+  expect shown(tab).is_empty()
+  enter(tab, "Signals up to", "1")
+  expect shown(tab) == ["at least 0.98", "at least 0.490 {unit}"]
+}
+
+test "an exposure changes nothing that's in events" with test_tabs {
+  tab = open_tab("/?background=10&observed=2")
+  tab.press("s")
+  parts = css("svg text, td, #held, #stacked, #result > :not(#rates), #forecast dd:not(.rate)")
+  in_events = (tab.texts(parts), reading.belt_cells(tab, ".stacked", 32.0, 49.0))
+  enter(tab, "Exposure", "0.25")
+  expect tab.count(css("#rates, .rate")) == 2
+  expect (tab.texts(parts), reading.belt_cells(tab, ".stacked", 32.0, 49.0)) == in_events
 }
