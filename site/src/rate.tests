@@ -1,5 +1,5 @@
 import test_tabs { BrowserTab, css, open_tab, wait }
-import ./reading { enter, in_forecast, in_result }
+import ./reading { encloses, enter, in_forecast, in_result }
 
 test "a rate has three figures in plain decimals, from the lowest to the highest" {
   expect written(0.01, 1000) == "0.0000100"
@@ -124,4 +124,33 @@ test "an exposure changes nothing that's in events" with test_tabs {
   enter(tab, "Exposure", "0.25")
   expect tab.count(css("#rates, .rate")) == 2
   expect (tab.texts(parts), reading.belt_cells(tab, ".stacked", 32.0, 49.0)) == in_events
+}
+
+// The last is the tallest result, which is provisional and has a gap and a warning.
+test "on a laptop, the result and its rate are on the first screen, clear of the steps"
+    with test_tabs {
+  query = each("top=20&step=hundredth", "observed=10", "background=5.5&observed=0&step=twentieth")
+  tab = open_tab("/?{query}&exposure=1.5")
+  tab.resize(1366, 768)
+  tab.press("s")
+  (result, steps) = (tab.bounding_box(css("#result")), tab.bounding_box(css(".controls")))
+  expect tab.bounding_box(css("h1")).y >= 0.0
+  expect result.y + result.height <= steps.y and steps.y + steps.height <= 768.0
+  expect encloses(result, tab.bounding_box(css("#rates")))
+}
+
+test "each rate is under its figure and inside its panel, on a phone too" with test_tabs {
+  query = each("background=0&observed=0&top=6&step=hundredth", "observed=6", "observed=10")
+  tab = open_tab("/?{query}&exposure=1000")
+  tab.resize(each(320, 1366), 768)
+  tab.press("s")
+  expect not tab.overflows_horizontally(css("html, #result, #rates, #forecast dl, .rate"))
+  for (panel, figure, line) in [
+    ("#result", "#limits", "#rates"),
+    ("#forecast", "#forecast dl > :last-child .figure", "#forecast .rate"),
+  ] {
+    (over, under) = (tab.bounding_box(css(figure)), tab.bounding_box(css(line)))
+    expect encloses(tab.bounding_box(css(panel)), under)
+    expect 0.0 <= (under.y - over.y - over.height).round() <= 8.0
+  }
 }

@@ -4,7 +4,7 @@
 .with-slider, .with-unit { grid-template-columns: auto 1fr; align-items: center }
 :is(.with-slider, .with-unit) label { grid-column: 1 / -1 }
 .with-slider { flex: 1 1 12rem }
-.with-unit small { width: 7em; font-size: 0.75rem; line-height: 1.2 }
+.with-unit small { width: 7em; margin: 0; font-size: 0.75rem; line-height: 1.2 }
 .grid-fields { display: flex; gap: 1rem }
 label, .choice > span { font-size: 0.85rem; font-weight: 600 }
 
