@@ -1,4 +1,4 @@
-.plot { flex: 1; min-height: 15rem; margin-top: 1.3rem }
+.plot { container-type: inline-size; flex: 1; min-height: 15rem; margin-top: 1.3rem }
 #belt { cursor: ns-resize }
 
 .stacked { fill: var(--accepted); opacity: 0.7 }
@@ -24,6 +24,15 @@
   font-size: 13px;
   font-weight: 700;
   text-anchor: start;
+}
+
+/* On a phone, a label toward the right ends at its line, so that it stays in the panel. */
+@container (max-width: 29rem) {
+  .plot .leftward { text-anchor: end }
+}
+
+@container (max-width: 21rem) {
+  #belt :global(.spare) { display: none }
 }
 
 @media (prefers-reduced-motion: no-preference) {

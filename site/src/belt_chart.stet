@@ -111,7 +111,7 @@ view Observation() {
 
   <g class="observation">
     <line x1="{x}%" x2="{x}%" y1="0" y2="100%"/>
-    <text x="{x}%" y="-9">"observed {bench.observed}"</text>
+    <text class.leftward={x > 80.0} x="{x}%" y="-9">"observed {bench.observed}"</text>
   </g>
 }
 

@@ -110,6 +110,33 @@ test "an observation beyond the belt is still on the chart" {
   expect measure(tab, "#belt .observation line", "x1", 32.0).is_near(30.5, 0.001)
 }
 
+test "at any width, the observation's label is inside its panel, and the counts stand apart" {
+  set_time_limit(120s)
+  tab = open_tab(each("/", "/?background=0&top=1", "/?background=20&confidence=cl68&top=50"))
+  tab.resize(each(320, 430, 480, 560), 768)
+  panel = tab.bounding_box(css(".panel:has(#belt)"))
+
+  // From 10 up, each count makes the chart wider, until the belt is wider still.
+  for observed in [0, 10, 11, 14, 22, 23, 29, 30] {
+    tab.type("Slide the observation", "{observed}")
+    label = tab.bounding_box(css("#belt .observation text"))
+    expect panel.x + 4.0 <= label.x and label.x + label.width <= panel.x + panel.width - 4.0
+    ticks = tab.bounding_boxes(css("#belt .count-tick"))
+    expect ticks.size >= 4
+    for at in 1..ticks.size {
+      expect ticks[at].x - ticks[at - 1].x - ticks[at - 1].width >= 6.0
+    }
+  }
+}
+
+test "only a narrow belt leaves out every other count" {
+  (width, counts) =
+    each((320, "0 4 8 12 16 20 24 28"), (1366, "0 2 4 6 8 10 12 14 16 18 20 22 24 26 28 30"))
+  tab = open_tab("/?observed=30")
+  tab.resize(width, 768)
+  expect tab.texts(css("#belt .count-tick")).join(" ") == counts
+}
+
 test "both limits of a short interval can be read on the chart" {
   tab = open_tab("/?observed=21")
   tab.press("s")
