@@ -29,6 +29,9 @@ pub fn limits(belt: Belt, found: Interval?, verdict: Verdict) -> Text {
 
 // The same interval for each tonne-year. It's no more fit to quote than it is in events.
 pub fn rates(belt: Belt, found: Interval?, verdict: Verdict, exposure: Exposure?) -> Text? {
+  claim (result is none) == (found is none or exposure is none)
+  claim if result is some(text) { text.contains("≤") == (verdict is :upper_limit | :two_sided) }
+
   (span, divisor) = (try found, try exposure)
   lower = rate.written(belt.rows[span.first].signal, divisor)
   upper = rate.written(belt.rows[span.last].signal, divisor)
@@ -155,6 +158,47 @@ pub proof fn a_miss_gives_no_numbers(belt: Belt, observed: Int) {
   spec verdict = interval.judge(belt, observed)
   claim badge(verdict, belt.confidence) == "Incomplete, {belt.confidence.label} CL"
   claim limits(belt, interval.slice(belt, observed), verdict) == "No interval yet"
+}
+
+// A rate has the ends of this belt's interval, and is hedged just as that is.
+pub proof fn a_rate_is_that_of_its_interval(
+  belt: Belt,
+  observed: Int,
+  span: Interval,
+  exposure: Exposure,
+) {
+  require spans(span, belt, observed)
+
+  spec lower = rate.written(belt.rows[span.first].signal, exposure)
+  spec upper = rate.written(belt.rows[span.last].signal, exposure)
+  spec is_incomplete = span.last == belt.rows.size - 1 or interval.is_accepted_above(belt, observed)
+  claim if interval.judge(belt, observed) returns verdict {
+    if rates(belt, interval.slice(belt, observed), verdict, exposure) returns text {
+      text == some(
+        if is_incomplete {
+          "{lower} to at least {upper} events per tonne-year"
+        } else if belt.grid.step.size != 0.01 {
+          "{lower} to {upper} events per tonne-year on this grid"
+        } else {
+          "{lower} ≤ rate ≤ {upper} events per tonne-year"
+        }
+      )
+    }
+  }
+
+  prove rate.unit == "events per tonne-year"
+  prove interval.slice(belt, observed) is some(found)
+    and found.first == span.first
+    and found.last == span.last
+  prove if interval.judge(belt, observed) returns verdict {
+    verdict.is_complete == not is_incomplete
+  }
+
+  prove "{lower} to at least {upper} {rate.unit}"
+    == "{lower} to at least {upper} events per tonne-year"
+  prove "{lower} to {upper} {rate.unit} on this grid"
+    == "{lower} to {upper} events per tonne-year on this grid"
+  prove "{lower} ≤ rate ≤ {upper} {rate.unit}" == "{lower} ≤ rate ≤ {upper} events per tonne-year"
 }
 
 // A quoted limit rules out every signal beyond it. So none that the page can write, up to the

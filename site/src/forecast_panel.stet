@@ -59,7 +59,13 @@ view Figures() {
         "For counts from {bounds.low.count} to {bounds.high.count}."
       </Line>
     }
-    <Line name="Sensitivity" figure={forecast_wording.figure(bench.expected.sensitivity)} rate={bench.exposure.map(given => forecast_wording.figure_as_rate(bench.expected.sensitivity, given))}>
+    <Line
+      name="Sensitivity"
+      figure={forecast_wording.figure(bench.expected.sensitivity)}
+      rate={bench.exposure.map(
+        given => forecast_wording.figure_as_rate(bench.expected.sensitivity, given)
+      )}
+    >
       "The average by chance, through a count of {bench.expected.outcomes.size - 1}. "
       <strong>"This is the figure for comparing detectors."</strong>
     </Line>

@@ -12,6 +12,10 @@ const one = 10_000_000
 data Rounded { figures: Int, last_place: Int, places: Int }
 
 pub fn written(signal: Signal, exposure: Exposure) -> Text {
+  require signal >= 0
+  claim (result == "0") == (signal == 0)
+  claim every byte in result.bytes { byte is '0'..='9' | '.' }
+
   if signal == 0 { return "0" }
   Rounded { figures, last_place, places } = rounded(signal, exposure)
   value = figures * last_place
@@ -22,6 +26,21 @@ pub fn written(signal: Signal, exposure: Exposure) -> Text {
 // Halves go up. The signal and the exposure are whole numbers of their units, so nothing else
 // rounds.
 fn rounded(signal: Signal, exposure: Exposure) -> Rounded {
+  require 0 < signal <= setup.max_top
+
+  // Both of these are in ten-millionths, and multiplied by the exposure's thousandths.
+  spec exact = signal.units * 100_000_000
+  spec last = result.last_place * exposure.units
+  claim 100 <= result.figures <= 999
+  claim -2 <= result.places <= 7 and result.last_place == Int(10).pow(7 - result.places)
+  claim -last < 2 * (result.figures * last - exact) <= last
+
+  // Only what rounds up from 99.95 or more is written as 100.
+  claim 100 * exact >= 9995 * last
+
+  // Nobody copies down a rate that's out by more than half a percent.
+  claim 200 * (result.figures * last - exact).abs() <= exact
+
   // The signal is in hundredths, and the exposure in thousandths.
   dividend = signal.units * 10 * one
   var last_place = 1, places = most_places
