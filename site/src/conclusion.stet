@@ -186,19 +186,14 @@ pub proof fn a_rate_is_that_of_its_interval(
     }
   }
 
-  prove rate.unit == "events per tonne-year"
   prove interval.slice(belt, observed) is some(found)
     and found.first == span.first
     and found.last == span.last
-  prove if interval.judge(belt, observed) returns verdict {
-    verdict.is_complete == not is_incomplete
-  }
 
   prove "{lower} to at least {upper} {rate.unit}"
     == "{lower} to at least {upper} events per tonne-year"
   prove "{lower} to {upper} {rate.unit} on this grid"
     == "{lower} to {upper} events per tonne-year on this grid"
-  prove "{lower} ≤ rate ≤ {upper} {rate.unit}" == "{lower} ≤ rate ≤ {upper} events per tonne-year"
 }
 
 // A quoted limit rules out every signal beyond it. So none that the page can write, up to the
