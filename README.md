@@ -8,7 +8,8 @@ Enter the expected background and the events observed. **Next count** admits one
 row, **Next row** stacks a whole row, and **Play** does the rest. **Finish and slice** reads the
 interval at your observation. Click or drag on the belt to reopen any row. Further down are the
 row's arithmetic, a hundred simulated repeats of the experiment, the limit that background alone
-would give, six cases to try, and the keys. The address holds the experiment, so it can be shared.
+would give, six cases to try, and the keys. Enter an **Exposure** to have the result and the
+sensitivity as rates too. The address holds the experiment, so it can be shared.
 
     stet run --watch    # serves it at http://127.0.0.1:8080, with Node 22.15 or later
     stet test           # runs the tests, some of them in Chromium
@@ -67,6 +68,7 @@ would give, six cases to try, and the keys. The address holds the experiment, so
   from 1 to 0.01. The confidence levels are the paper's four.
 - Stepping back leaves finished rows on the belt. A change to the experiment keeps your place.
 - A part of the address that makes no sense gets its default, with a warning.
+- On a phone, a belt with many counts labels half as many of them.
 - The left and right arrows take steps, except in a field, on a slider, or on the table, which they
   scroll.
 
@@ -92,6 +94,8 @@ return. Probabilities are whole parts in a trillion, rounded down, so their sums
 | A band holds as much as its name says (`forecast.stet`) | Background alone gives one of the band's counts at least that often. | That those counts' upper ends lie within the band, because a higher count never has a lower one, is only tested. |
 | The grid shows through in them (`forecast.stet`, `forecast_wording.stet`) | A figure is written with "at least" just when an interval that it uses is incomplete, and never with "≤". They count as incomplete just when an averaged interval is, and as final just when none is and the step is 0.01. A taller grid lowers no count's upper end, and the panel's extension keeps the step. | It's only tested that a taller grid never lowers the sensitivity or changes a complete figure, and that one extension completes them all. So are the numbers as written, the badge's words, and the Chernoff bound behind "complete". |
 | The student's count is placed among the bands (`forecast.stet`) | It's inside the 68% band just when it's among that band's counts, ends included, and otherwise is below or above the widest band that it's outside. | The sentences are tested. |
+| A rate is its figure divided by the exposure (`rate.stet`) | The quotient is rounded to the nearest three significant figures, with halves going up, and so is within half a percent. It's written with only digits and a point, and as "0" just when the figure is zero. | Turning those three figures into text, with the point and the zeros in their places, is only tested. So is reading the exposure. |
+| A rate is no more fit to quote than its figure (`conclusion.stet`, `forecast_wording.stet`) | The result has a rate just when there's an interval and an exposure, and its ends are those of that interval. It has "≤" if that's final, "on this grid" if it's provisional, and "at least" if it's incomplete. The sensitivity's rate says "at least" just when its figure does, and never has "≤". | That the rates follow the experiment on the screen, and that the exposure changes nothing else, is only tested. |
 
 No proof covers a view or a handler, so it's only tested that the page gives these rules the
 student's experiment and shows their answers.
@@ -100,17 +104,21 @@ student's experiment and shows their answers.
   figures haven't been checked against a copy of it. `model.tests` compares every row, interval and
   expected figure of generated and extreme experiments with a slow, plain construction, which shares
   no arithmetic with the page, ranks 200 counts in every row, and needs no Chernoff bound. It checks
-  the warning for every count too, and on both sides of the background at which it begins.
+  the warning for every count too, and on both sides of the background at which it begins, and
+  works out the rates by long division.
 - **Page tests** read back the figures, the table and the charts, and try the fields, keys,
   dragging, playback and address. `bench.tests` makes generated changes to the experiment, and
-  checks the interval, the warning and the expected figures after each. `plot.tests` checks that no
-  label of the belt or a row's charts covers another, that the interval's labels stand clear of the
-  sliced column and the observation's line, and that the ratio chart's dashed line strikes through
-  no rank. `forecast_chart.tests` checks that no label of the expected limit covers another or
-  leaves its panel, and `row_panel.tests` that the meter's target mark touches none.
+  checks the interval, the warning, the expected figures and the rates after each. `rate.tests`
+  checks that the result and its rate fit the first screen at 1366 by 768, and that the rates stay
+  in their panels on a phone. `belt_panel.tests` checks that the belt's counts stand apart there,
+  and that the observation's label stays in its panel. `plot.tests` checks that no label of the belt
+  or a row's charts covers another, that the interval's labels stand clear of the sliced column and
+  the observation's line, and that the ratio chart's dashed line strikes through no rank.
+  `forecast_chart.tests` checks that no label of the expected limit covers another or leaves its
+  panel, and `row_panel.tests` that the meter's target mark touches none.
 - **Checked at run time:** that a row can be filled, that a probability is from 0 to 1, that a
-  ratio is a number, that a mean is small enough to rank, and that a row which a handler asks for is
-  on the belt.
+  ratio is a number, that a mean is small enough to rank, that a rate's figure is from 0 to 50, and
+  that a row which a handler asks for is on the belt.
 
 ## Parts
 
