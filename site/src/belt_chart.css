@@ -31,7 +31,7 @@
   .plot .leftward { text-anchor: end }
 }
 
-@container (max-width: 21rem) {
+@media (max-width: 26rem) {
   #belt :global(.spare) { display: none }
 }
 
