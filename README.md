@@ -74,31 +74,42 @@ sensitivity as rates too. The address holds the experiment, so it can be shared.
 
 ## The rules, and how they're kept
 
-The proofs are about the probabilities and ratios that `poisson.stet` computes, and about calls that
-return. Probabilities are whole parts in a trillion, rounded down, so their sums are exact.
+These limits apply to every rule below:
 
-| Rule | Proved | Where the proof stops |
+- **The Poisson arithmetic is only tested.** The proofs take each chance and ratio as `poisson.stet`
+  computes it. Chances are whole parts in a trillion, rounded down, so their sums are exact.
+- **The screen is only tested.** That covers reading the fields and the address, the buttons and
+  playback, drawing the charts, the sentences of explanation, and that what's shown belongs to the
+  student's experiment.
+- **Nothing is proved of a signal between rows,** even in steps of 0.01. A finer grid can
+  occasionally raise a final limit by far more than a step: four events on a background of 9 give
+  1.46 at 90%, but a row for 1.815 would accept them.
+- **"Complete" rests on a search above the grid,** for a row that has the count again. The search
+  stops where a Chernoff bound says that no higher row can, and that bound is only tested.
+- The proofs say that an answer is right if there is one, and not that working it out never fails.
+
+| Rule | Proved | Only tested |
 |-|-|-|
-| A row belongs to its experiment (`row.stet`, `belt.stet`) | A belt has a row for each signal of its grid. Each count's probability and ratio are those of that signal and the belt's background. | The Poisson formulas are tested. |
-| A finished row holds at least the requested probability (`row.stet`, `belt.stet`, `construction.stet`) | Every row of a belt does, and wouldn't without its last count. The open row counts as finished just when the counts in it reach the target. | That the ranked counts are enough to fill a row is checked on every call, and tested. That each level's target matches its label is tested. |
-| Whole counts enter strictly in rank order (`ranking.stet`, `row.stet`, `construction.stet`) | Every row ranks each count up to a cutoff once, with ties lowest first. A step within a row admits or takes back exactly one, and no waiting count has a higher ratio than one that's in. | That no count past the cutoff belongs in a row is tested. |
-| Students step across rows (`construction.stet`) | Where each step lands. Stepping by a row, picking one or slicing leaves that row finished, and only a whole belt is sliced. No step but starting over takes rows off. On a new belt, the open row is the nearest at or below the old one, and a finished row, finished belt or slice stays so. Above the open row, a half-built belt keeps just the rows up to the signal that it had reached. | Playback and which buttons are enabled are tested. |
+| A row belongs to its experiment (`row.stet`, `belt.stet`) | A belt has a row for each signal of its grid, with the chances and ratios of that signal and the belt's background. | |
+| A finished row holds at least the requested probability (`row.stet`, `belt.stet`, `construction.stet`) | Every row does, and wouldn't without its last count. The open row is called finished just when its counts hold that much. | That each confidence level asks for what its label says, and that enough counts are ranked to fill a row. |
+| Whole counts enter strictly in rank order (`ranking.stet`, `row.stet`, `construction.stet`) | A row ranks each count once, up to a cutoff far in the tail, with ties lowest first. A step within a row admits or takes back exactly one. No waiting count has a higher ratio than one that's in. | That no count past the cutoff belongs in the row. |
+| Students step across rows (`construction.stet`) | Each step goes to the right row and count. Stepping to a row, picking one or slicing leaves that row finished. Only a whole belt is sliced, and no step but "Start over" takes rows off. | |
+| A change to the experiment keeps the student's place (`construction.stet`) | On the new belt, the open row is the nearest at or below the old one. A finished row, finished belt or slice stays so. Above the open row, a half-built belt keeps just the rows up to the signal that it had reached. | That changing the count or the exposure leaves the belt alone. |
 | The interval spans every tested signal whose row contains the count (`interval.stet`, `conclusion.stet`) | It includes every such row, and begins and ends on one. The two numbers written are those rows' signals. | |
-| An interval that touches the edge is incomplete (`interval.stet`) | It's complete just when some row contains the count, the top row doesn't, and nor does any row above the grid before the count is out of reach. Extending the grid clears those rows, or goes to 50. | "Out of reach" is a Chernoff bound that the claims share with the code, so it's only tested. So is that one extension is enough, and that a grid to 50 completes every interval. |
-| The student is told so (`conclusion.stet`) | An incomplete interval is labeled "Incomplete" and written "… to at least …", never with "≤", and its label for the chart says "incomplete". A count that no row contains gets no numbers. | The sentences of explanation are tested. |
-| Only a final interval is offered for quoting (`interval.stet`, `conclusion.stet`) | A complete interval in steps of 0.01 is written with "≤", and its badge has the confidence level. On any other step it's written "… on this grid", and its badge says "Provisional" and has no level. Where "≤" is written, each hundredth that it rules out, up to the grid's top, has a row that rejects the count. | The advice to refine, and its button, are tested. Signals between the hundredths are never tried. |
-| A count far below the background gets a warning (`conclusion.stet`) | There's a warning just when the computed chance of that count or fewer is under 1%. | Computing that chance, and the warning's words and figure, are only tested. |
-| The chart shows the belt (`belt.stet`) | The runs of cells to draw cover just the rows that contain their count. | Where they're drawn is tested. |
-| Intervals keep their promise (`coverage.stet`) | If any tested signal is the true one, the interval contains it with at least the requested probability. The long-run figure adds up just the ranked counts whose intervals do. A simulated experiment has the belt's interval and verdict for its count. | A signal between rows can be caught far less often, which is why a coarse grid's interval is provisional. That the simulated counts are Poisson is tested. |
-| The expected figures come from this belt (`forecast.stet`) | The median and the bands' ends are the upper ends of the 50%, 16%, 84%, 2.5% and 97.5% counts. Each is the highest signal whose row has that count, or else the grid's top. The sensitivity is the average of the upper ends by chance, from zero through the 99.99% count, rounded down. They're worked out from the belt alone, which has no observed count or open row. | Computing the chances is only tested. |
-| A band holds as much as its name says (`forecast.stet`) | Background alone gives one of the band's counts at least that often. | That those counts' upper ends lie within the band, because a higher count never has a lower one, is only tested. |
-| The grid shows through in them (`forecast.stet`, `forecast_wording.stet`) | A figure is written with "at least" just when an interval that it uses is incomplete, and never with "≤". They count as incomplete just when an averaged interval is, and as final just when none is and the step is 0.01. A taller grid lowers no count's upper end, and the panel's extension keeps the step. | It's only tested that a taller grid never lowers the sensitivity or changes a complete figure, and that one extension completes them all. So are the numbers as written, the badge's words, and the Chernoff bound behind "complete". |
-| The student's count is placed among the bands (`forecast.stet`) | It's inside the 68% band just when it's among that band's counts, ends included, and otherwise is below or above the widest band that it's outside. | The sentences are tested. |
-| A rate is its figure divided by the exposure (`rate.stet`) | The quotient is rounded to the nearest three significant figures, with halves going up, and so is within half a percent. It's written with only digits and a point, and as "0" just when the figure is zero. | Turning those three figures into text, with the point and the zeros in their places, is only tested. So is reading the exposure. |
-| A rate is no more fit to quote than its figure (`conclusion.stet`, `forecast_wording.stet`) | The result has a rate just when there's an interval and an exposure, and its ends are those of that interval. It has "≤" if that's final, "on this grid" if it's provisional, and "at least" if it's incomplete. The sensitivity's rate says "at least" just when its figure does, and never has "≤". | That the rates follow the experiment on the screen, and that the exposure changes nothing else, is only tested. |
+| An interval that touches the edge is incomplete (`interval.stet`) | It's complete just when some row contains the count, the top row doesn't, and the search above the grid finds none that does. "Extend the grid" goes past every row that the search finds, or to 50. | That one extension is enough, and that a grid to 50 completes every interval. |
+| The student is told so (`conclusion.stet`) | An incomplete interval is labeled "Incomplete" and written "… to at least …", never with "≤", and its label for the chart says "incomplete". A count that no row contains gets no numbers. | |
+| Only a final interval is offered for quoting (`interval.stet`, `conclusion.stet`) | A complete interval in steps of 0.01 is written with "≤", and its badge has the confidence level. Each hundredth that it rules out, up to the grid's top, has a row that rejects the count. On a coarser step it's written "… on this grid", and its badge says "Provisional", with no level. | |
+| A count far below the background gets a warning (`conclusion.stet`) | There's a warning just when the chance of that count or fewer is under 1%. | The percentage that it quotes. |
+| The chart shows the belt (`belt.stet`) | The cells that the chart is given for a count are just those of the stacked rows that contain it. | |
+| Intervals keep their promise (`coverage.stet`) | If a tested signal is the true one, the interval contains it with at least the requested probability. The long-run figure is the total chance of the ranked counts whose intervals do. A simulated experiment gets the belt's interval for its count, and is marked incomplete by the same rule. | That the simulated counts are Poisson. |
+| The expected figures come from this belt (`forecast.stet`) | The median and the bands' ends are the upper ends of the 50%, 16%, 84%, 2.5% and 97.5% counts. An upper end is the highest signal whose row has the count, or else the grid's top. The sensitivity is their average by chance, from zero through the 99.99% count, rounded down. None depends on the observed count or the open row. | The numbers as they're written. |
+| A band holds as much as its name says (`forecast.stet`) | Background alone gives one of the band's counts at least that often. | That those counts' upper ends lie within the band. |
+| An expected figure says when the grid cuts it short (`forecast.stet`, `forecast_wording.stet`) | It says "at least" just when an interval that it uses is incomplete, and never has "≤". The expected limit is incomplete just when the sensitivity is, and final just when that's complete and in steps of 0.01. A taller grid lowers no count's upper end, and the panel's "Extend the grid" keeps the step. | That a taller grid never lowers the sensitivity or changes a complete figure, that one extension completes them all, and the badge's words. |
+| The student's count is placed among the bands (`forecast.stet`) | It's inside the 68% band just when it's among that band's counts, ends included. Otherwise it's below or above the widest band that it's outside. | |
+| A rate is its figure divided by the exposure (`rate.stet`) | The division is rounded to the nearest three significant figures, with halves going up, and so is within half a percent. A rate is written with only digits and a point, and as "0" just when its figure is zero. | That the written rate is that rounded number, with the right digits and the point in the right place. |
+| A rate is no more fit to quote than its figure (`conclusion.stet`, `forecast_wording.stet`) | The result has a rate just when there's an interval and an exposure, and it's worked out from that interval's ends. It has "≤" if the interval is final, "on this grid" if it's provisional, and "at least" if it's incomplete. The sensitivity's rate says "at least" just when the sensitivity does, and never has "≤". | |
 
-No proof covers a view or a handler, so it's only tested that the page gives these rules the
-student's experiment and shows their answers.
+The rest is checked like this:
 
 - **The arithmetic** is compared with the paper's Table I and some of its intervals, though those
   figures haven't been checked against a copy of it. `model.tests` compares every row, interval and
