@@ -52,3 +52,51 @@ No wrong figure was found. There are two bugs in the page, and three gaps for th
    768 screen, the final limit and its rate are in view. Most of the warning not to trust them is
    under the steps or below the window. At 1280 by 720 the steps cover part of it. A window of the
    full 1366 by 768 shows it all.
+
+## 2027-01-08, at d0cb9b6
+
+This one looked where the review above didn't, and the code is the same. No wrong figure was found.
+There are two more bugs in the page, and one more gap for the owner to decide.
+
+**Tried,** on the built page in Chromium, with key, mouse and emulated touch events:
+- 1,680 random steps, picks on the belt and sorts of the table, in 120 experiments. After each, the
+  table, the meter's total and the counts that the narration names agreed with a separate 40-digit
+  model.
+- 160,000 simulated experiments on six belts, some with a gap or cut short. Their intervals, marks
+  and tallies and the long-run figure agreed with a model, and their counts fitted a Poisson.
+- The keys with the focus in eight places, where the focus goes when a button disappears, and 30
+  presses of "Next count" on one spot in each of ten windows.
+- Playback on belts of 2 to 5,001 rows, and pausing, replaying, starting over, opening a lesson or
+  shrinking the grid during it. Tiny and very long backgrounds, dark mode and high contrast.
+- In a model alone, 400 backgrounds between the tenths, at each level in steps of 0.01. No row had a
+  hole, no higher count had a lower upper end, and no final limit was 0.00.
+
+### Bugs
+
+1. **Holding an arrow key on the background's slider freezes the page, for over a minute on a large
+   belt.**
+   - Input: background 0, signals up to 50 in steps of 0.01, sliced. Put the focus on the
+     background's slider, and hold the right arrow for seven seconds, which takes it to 20. That was
+     sent as 200 key repeats, 30 a second.
+   - Right: the slider follows the key, and the page settles within a second or two of its release.
+     README.md gives the arrows to the sliders. Typing 20 gives the same result in under a second,
+     and a drag across most of the slider settles about a second after it ends.
+   - Seen: the page drew nothing for 82 seconds, and then gave the right result, "0.00 ≤ μ ≤ 0.98".
+     As the slider isn't seen to move, a student can't tell when to let go.
+   - A hold of two seconds took 5 in all with signals up to 12, and 6 in "A lucky limit". With
+     signals up to 50 it took 21 from a background of 3, and 42 from one of 12 at 99%.
+2. **On a phone, a background of five characters or more can't be read in its field.**
+   - Input: on a touch screen 390 pixels wide, enter a background of 0.005 and leave the field, or
+     open the address `?background=12.25`.
+   - Right: the field reads "0.005" or "12.25", as it does on a laptop. The page takes both numbers,
+     and the ticket says that on a phone nothing is cut off. The exposure's field shows "123.456".
+   - Seen: it reads "0.…" or "12…", with none of the decimals, so a student can't check what they
+     typed or what a shared link holds. The field is as narrow at 320 and 430 pixels. The figures
+     do use the whole number.
+
+### For the owner to decide
+
+1. **Should the page work in a high-contrast theme?** With forced colors, at 1366 by 768, "In steps
+   of" reads "0.…" for both 0.25 and 0.01. The row's meter loses its bar, and the legends lose their
+   colors, so nothing says which band is the 68% one or which lines miss the truth. The results can
+   still be read. Neither the spec nor the ticket asks for such a theme.
