@@ -59,6 +59,41 @@ test "an exposure adds both rates, and emptying its field takes them away" with 
   expect shown(tab) == ["0.00 ≤ μ ≤ 2.43", "2.43"]
 }
 
+test "an interval's rate is rounded outward, and the sensitivity's down" with test_tabs {
+  tab = open_tab("/?observed=20&top=35&step=hundredth&exposure=1")
+  tab.press("s")
+  expect shown(tab) == ["10.56 ≤ μ ≤ 25.52", "10.5 ≤ rate ≤ 25.6 {unit}", "4.40", "4.40 {unit}"]
+  enter(tab, "Events observed", "4")
+  enter(tab, "Signals up to", "20")
+  enter(tab, "Exposure", "4.2")
+  expect shown(tab) == ["0.00 ≤ μ ≤ 5.59", "0 ≤ rate ≤ 1.34 {unit}", "4.40", "1.04 {unit}"]
+}
+
+test "a provisional rate is rounded outward too, and an incomplete one down" with test_tabs {
+  tab = open_tab("/?exposure=4.5")
+  tab.press("s")
+  expect shown(tab)[..2] == ["0.00 to 5.50 on this grid", "0 to 1.23 {unit} on this grid"]
+  enter(tab, "Events observed", "10")
+  expect shown(tab)[..2] == ["2.75 to at least 12.00", "0.611 to at least 2.66 {unit}"]
+  enter(tab, "Exposure", "2")
+  expect shown(tab)[..2] == ["2.75 to at least 12.00", "1.37 to at least 6.00 {unit}"]
+}
+
+test "a limit and an equal sensitivity have one rate only if the division is exact" with test_tabs {
+  tab = open_tab("/")
+  open_lesson(tab, "An empty detector")
+  for (exposure, limit, sensitivity) in [
+    ("3", "0.810", "0.810"),
+    ("0.9", "2.70", "2.70"),
+    ("2.431", "1.00", "0.999"),
+    ("0.007", "348", "347"),
+  ] {
+    enter(tab, "Exposure", exposure)
+    expect shown(tab)
+      == ["0.00 ≤ μ ≤ 2.43", "0 ≤ rate ≤ {limit} {unit}", "2.43", "{sensitivity} {unit}"]
+  }
+}
+
 test "only the result's rate follows the count, and both go with Start over" with test_tabs {
   tab = open_tab("/?top=20&step=hundredth")
   tab.press("s")
