@@ -1,3 +1,5 @@
+import ./forecast { Forecast }
+import ./forecast_wording
 import ./setup { Confidence, Grid, Step }
 
 type Tenths = Int where 0 <= it <= 200
@@ -29,4 +31,40 @@ test "an explanation says what the rows do" (tenths: Tenths, confidence: Confide
 
 test "so does that of a grid that ends in a gap" {
   check_explanations(2.5, :cl90, Grid { top: 1, step: :twentieth })
+}
+
+// No rate has more places than this, so it's read exactly.
+type WrittenRate = Decimal(7)
+
+// Each number in a written rate, times the exposure. That's in ten-billionths of an event.
+fn events_in(text: Str, exposure: Exposure) -> List<Int> {
+  numbers = text.words().list().filter_map(word => WrittenRate.read(word))
+  numbers.map(number => number.units * exposure.units)
+}
+
+fn exactly(signal: Signal) -> Int { signal.units * 100_000_000 }
+
+test "no written rate rules out an accepted signal, or overstates what it's at least" (
+  tenths: Tenths,
+  confidence: Confidence,
+  top: setup.Top,
+  exposure: Exposure,
+) {
+  belt = Belt(F64(tenths) / 10.0, confidence, Grid { top, step: :quarter })
+  for observed in 0..=setup.max_observed {
+    (found, verdict) = (interval.slice(belt, observed), interval.judge(belt, observed))
+    said = rates(belt, found, verdict, exposure) else continue
+    [lower, upper] = events_in(said, exposure) else panic("an interval has two ends")
+    accepted = belt.rows.filter(row => row.contains(observed)).map(row => exactly(row.signal))
+    expect accepted.all(signal => lower <= signal)
+    if said.contains("at least") {
+      expect accepted.any(signal => upper <= signal)
+    } else {
+      expect accepted.all(signal => signal <= upper)
+    }
+  }
+
+  sensitivity = Forecast(belt).sensitivity
+  expect events_in(forecast_wording.figure_as_rate(sensitivity, exposure), exposure)[0]
+    <= exactly(sensitivity.signal)
 }
