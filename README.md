@@ -51,8 +51,11 @@ sensitivity as rates too. The address holds the experiment, so it can be shared.
 - **A rate is no more fit to quote than its figure.** Only a final interval's has "≤". A provisional
   one's is "0 to 3.67 events per tonne-year on this grid", an incomplete interval's or sensitivity's
   says "at least", and a count that no row contains has none.
-- A rate is rounded to the nearest three significant figures, with halves going up. It's in plain
-  decimals with its trailing zeros, and zero is "0".
+- **A complete interval's rate, as written, includes the rate of every signal in the interval, and
+  "at least" never overstates.** So a lower end is rounded down and an upper end up, whether final
+  or provisional. What follows "at least" is rounded down, and so is the sensitivity's rate.
+- A rate has three significant figures, and a division that's exact in three isn't moved. It's in
+  plain decimals with its trailing zeros, and zero is "0".
 - The exposure is from 0.001 to 1000, with no exponent, and at most three digits after its point or
   comma. So "1,000" is one tonne-year, and "1e2" and "2.5000" are refused.
 - Zero isn't an edge of the grid, since no signal is lower. An interval that reaches it can be
@@ -106,7 +109,7 @@ These limits apply to every rule below:
 | A band holds as much as its name says (`forecast.stet`) | Background alone gives one of the band's counts at least that often. | That those counts' upper ends lie within the band. |
 | An expected figure says when the grid cuts it short (`forecast.stet`, `forecast_wording.stet`) | It says "at least" just when an interval that it uses is incomplete, and never has "≤". The expected limit is incomplete just when the sensitivity is, and final just when that's complete and in steps of 0.01. A taller grid lowers no count's upper end, and the panel's "Extend the grid" keeps the step. | That a taller grid never lowers the sensitivity or changes a complete figure, that one extension completes them all, and the badge's words. |
 | The student's count is placed among the bands (`forecast.stet`) | It's inside the 68% band just when it's among that band's counts, ends included. Otherwise it's below or above the widest band that it's outside. | |
-| A rate is its figure divided by the exposure (`rate.stet`) | The division is rounded to the nearest three significant figures, with halves going up, and so is within half a percent. A rate is written with only digits and a point, and as "0" just when its figure is zero. | That the written rate is that rounded number, with the right digits and the point in the right place. |
+| A rate is its figure divided by the exposure (`rate.stet`) | The division is rounded down or up, as asked, to three significant figures, and so is within one percent. One that's exact isn't moved. A rate is written with only digits and a point, and as "0" just when its figure is zero. | That the written rate is that rounded number, with the right digits and the point in the right place. |
 | A rate is no more fit to quote than its figure (`conclusion.stet`, `forecast_wording.stet`) | The result has a rate just when there's an interval and an exposure, and it's worked out from that interval's ends. It has "≤" if the interval is final, "on this grid" if it's provisional, and "at least" if it's incomplete. The sensitivity's rate says "at least" just when the sensitivity does, and never has "≤". | |
 
 The rest is checked like this:

@@ -27,14 +27,19 @@ pub fn limits(belt: Belt, found: Interval?, verdict: Verdict) -> Text {
   if verdict.is_complete { "{lower} ≤ μ ≤ {upper}" } else { "{lower} to at least {upper}" }
 }
 
-// The same interval for each tonne-year. It's no more fit to quote than it is in events.
+// The same interval for each tonne-year. It's no more fit to quote than it is in events. Its ends
+// are rounded outward, except for one that follows "at least".
 pub fn rates(belt: Belt, found: Interval?, verdict: Verdict, exposure: Exposure?) -> Text? {
   claim (result is none) == (found is none or exposure is none)
   claim if result is some(text) { text.contains("≤") == (verdict is :upper_limit | :two_sided) }
 
   (span, divisor) = (try found, try exposure)
-  lower = rate.written(belt.rows[span.first].signal, divisor)
-  upper = rate.written(belt.rows[span.last].signal, divisor)
+  lower = rate.written(belt.rows[span.first].signal, divisor, :down)
+  upper = rate.written(
+    belt.rows[span.last].signal,
+    divisor,
+    if verdict.is_complete { :up } else { :down },
+  )
   if verdict.is_provisional { return "{lower} to {upper} {rate.unit} on this grid" }
   if not verdict.is_complete { return "{lower} to at least {upper} {rate.unit}" }
   "{lower} ≤ rate ≤ {upper} {rate.unit}"
@@ -169,9 +174,10 @@ pub proof fn a_rate_is_that_of_its_interval(
 ) {
   require spans(span, belt, observed)
 
-  spec lower = rate.written(belt.rows[span.first].signal, exposure)
-  spec upper = rate.written(belt.rows[span.last].signal, exposure)
   spec is_incomplete = span.last == belt.rows.size - 1 or interval.is_accepted_above(belt, observed)
+  spec lower = rate.written(belt.rows[span.first].signal, exposure, :down)
+  spec upper =
+    rate.written(belt.rows[span.last].signal, exposure, if is_incomplete { :down } else { :up })
   claim if interval.judge(belt, observed) returns verdict {
     if rates(belt, interval.slice(belt, observed), verdict, exposure) returns text {
       text == some(

@@ -12,10 +12,10 @@ pub fn figure(value: Figure) -> Text {
 
 pub fn figure_as_rate(value: Figure, exposure: Exposure) -> Text {
   claim result.contains("at least") == not value.is_complete
-  claim result.ends_with("{rate.written(value.signal, exposure)} events per tonne-year")
+  claim result.ends_with("{rate.written(value.signal, exposure, :down)} events per tonne-year")
   claim not result.contains("≤")
 
-  quotient = "{rate.written(value.signal, exposure)} {rate.unit}"
+  quotient = "{rate.written(value.signal, exposure, :down)} {rate.unit}"
   if value.is_complete { quotient } else { "at least {quotient}" }
 }
 

@@ -64,7 +64,7 @@ fn plain_limits(rows: [PlainRow], grid: Grid, observed: Int) -> Text {
 }
 
 // Long division, a digit at a time, as a student would do it.
-fn plain_rate(hundredths: Int, thousandths: Int) -> Text {
+fn plain_rate(hundredths: Int, thousandths: Int, goes_up: Bool) -> Text {
   if hundredths == 0 { return "0" }
   var rest = hundredths * 10, divisor = thousandths, whole_digits = 1
   while rest >= divisor * 10 {
@@ -83,7 +83,7 @@ fn plain_rate(hundredths: Int, thousandths: Int) -> Text {
     rest = rest % divisor * 10
   }
 
-  if rest / divisor >= 5 { figures += 1 }
+  if goes_up and rest > 0 { figures += 1 }
   if figures == 1000 { whole_digits += 1 }
   digits = if figures == 1000 { "100" } else { "{figures}" }
   if whole_digits <= 0 { return "0.{"0".repeat(-whole_digits)}{digits}" }
@@ -91,12 +91,19 @@ fn plain_rate(hundredths: Int, thousandths: Int) -> Text {
   "{digits[..whole_digits]}.{digits[whole_digits..]}"
 }
 
-// Each figure of a written result, divided by the exposure.
+// Each figure of a written result, divided by the exposure. Only a complete interval's upper end is
+// rounded up.
 fn plain_rates(in_events: Str, exposure: Exposure) -> Text {
-  words = in_events.replace("μ", "rate").replace(" on this grid", "").words().list().map(word => {
-    events = word.to_float() else return "{word}"
-    plain_rate(reading.whole(events * 100.0), exposure.units)
-  })
+  is_complete_interval = in_events.contains("≤") or in_events.ends_with("on this grid")
+  var words = List<Text>()
+  for at, word in in_events.replace("μ", "rate").replace(" on this grid", "").words().list() {
+    if word.to_float() is some(events) {
+      goes_up = is_complete_interval and at > 0
+      words.push(plain_rate(reading.whole(events * 100.0), exposure.units, goes_up))
+    } else {
+      words.push(word)
+    }
+  }
 
   caveat = if in_events.ends_with("on this grid") { " on this grid" } else { "" }
   "{words.join(" ")} events per tonne-year{caveat}"
@@ -248,14 +255,17 @@ test "each count's warning begins just where its chance falls under 1%" {
   expect conclusion.warning(warned + 1e-12, observed)?.contains("only 0.999% of") == true
 }
 
+fn compare_rate(hundredths: Int, exposure: Exposure) {
+  signal = Signal.units(hundredths)
+  expect rate.written(signal, exposure, :down) == plain_rate(hundredths, exposure.units, false)
+  expect rate.written(signal, exposure, :up) == plain_rate(hundredths, exposure.units, true)
+}
+
 test "a rate agrees with long division" (hundredths: Hundredths, exposure: Exposure) {
-  expect rate.written(Signal.units(hundredths), exposure) == plain_rate(hundredths, exposure.units)
+  compare_rate(hundredths, exposure)
 }
 
 test "so does that of every signal, for exposures of each size" {
   exposure: Exposure = each(0.001, 0.007, 0.02, 0.3, 2, 16, 999.999, 1000)
-  for hundredths in 1..=5000 {
-    expect rate.written(Signal.units(hundredths), exposure)
-      == plain_rate(hundredths, exposure.units)
-  }
+  for hundredths in 1..=5000 { compare_rate(hundredths, exposure) }
 }

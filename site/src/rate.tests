@@ -1,35 +1,39 @@
 import test_tabs { BrowserTab, css, open_tab, wait }
 import ./reading { encloses, enter, in_forecast, in_result }
 
-test "a rate has three figures in plain decimals, from the lowest to the highest" {
-  expect written(0.01, 1000) == "0.0000100"
-  expect written(2.43, 1000) == "0.00243"
-  expect written(0.11, 2.5) == "0.0440"
-  expect written(2.43, 3) == "0.810"
-  expect written(2.43, 0.9) == "2.70"
-  expect written(12, 1) == "12.0"
-  expect written(12, 0.1) == "120"
-  expect written(2.43, 0.001) == "2430"
-  expect written(26.83, 0.001) == "26800"
-  expect written(50, 0.001) == "50000"
-  expect written(0, 0.001) == "0"
+fn down_and_up(signal: Signal, exposure: Exposure) -> (Text, Text) {
+  (written(signal, exposure, :down), written(signal, exposure, :up))
 }
 
-test "a rate is rounded to the nearest, and an exact half goes up" {
-  expect written(5.59, 1.5) == "3.73"
-  expect written(4.40, 1.5) == "2.93"
+test "a rate has three figures in plain decimals, and an exact one isn't moved" {
+  rounding = each(Rounding.down, :up)
+  expect written(0.01, 1000, rounding) == "0.0000100"
+  expect written(2.43, 1000, rounding) == "0.00243"
+  expect written(0.11, 2.5, rounding) == "0.0440"
+  expect written(2.43, 3, rounding) == "0.810"
+  expect written(2.43, 0.9, rounding) == "2.70"
+  expect written(12, 1, rounding) == "12.0"
+  expect written(12, 0.1, rounding) == "120"
+  expect written(2.43, 0.001, rounding) == "2430"
+  expect written(50, 0.001, rounding) == "50000"
+  expect written(0, 0.001, rounding) == "0"
+}
 
-  // As floats, these two are just under their halves.
-  expect written(2.01, 2) == "1.01"
-  expect written(2.03, 2) == "1.02"
+test "any other is rounded the way that's asked for, whichever is nearer" {
+  expect down_and_up(5.59, 1.5) == ("3.72", "3.73")
+  expect down_and_up(4.40, 1.5) == ("2.93", "2.94")
+  expect down_and_up(2.01, 2) == ("1.00", "1.01")
+  expect down_and_up(2.03, 2) == ("1.01", "1.02")
+  expect down_and_up(26.83, 0.001) == ("26800", "26900")
+  expect down_and_up(50, 999.999) == ("0.0500", "0.0501")
 }
 
 test "a rate that rounds up to a power of ten still has three figures" {
-  expect written(9.99, 1) == "9.99"
-  expect written(19.99, 2) == "10.0"
-  expect written(19.99, 20) == "1.00"
-  expect written(19.99, 0.2) == "100"
-  expect written(19.99, 0.02) == "1000"
+  expect down_and_up(9.99, 1) == ("9.99", "9.99")
+  expect down_and_up(19.99, 2) == ("9.99", "10.0")
+  expect down_and_up(19.99, 20) == ("0.999", "1.00")
+  expect down_and_up(19.99, 0.2) == ("99.9", "100")
+  expect down_and_up(19.99, 0.02) == ("999", "1000")
 }
 
 // The result and its rate, and then the sensitivity and its rate.
@@ -132,13 +136,13 @@ test "a rate is provisional or incomplete just as its figure is" with test_tabs 
   enter(tab, "Signals up to", "12")
   expect shown(tab) == [
     "2.75 to at least 12.00",
-    "1.38 to at least 6.00 {unit}",
+    "1.37 to at least 6.00 {unit}",
     "at least 4.28",
     "at least 2.14 {unit}",
   ]
   tab.click(in_forecast("Extend the grid"))
   expect shown(tab)
-    == ["2.75 to 13.50 on this grid", "1.38 to 6.75 {unit} on this grid", "4.28", "2.14 {unit}"]
+    == ["2.75 to 13.50 on this grid", "1.37 to 6.75 {unit} on this grid", "4.28", "2.14 {unit}"]
   tab.click(in_result("Refine to 0.01"))
   expect shown(tab) == ["2.64 ≤ μ ≤ 13.50", "1.32 ≤ rate ≤ 6.75 {unit}", "4.40", "2.20 {unit}"]
 }
