@@ -109,7 +109,8 @@ These limits apply to every rule below:
 | A band holds as much as its name says (`forecast.stet`) | Background alone gives one of the band's counts at least that often. | That those counts' upper ends lie within the band. |
 | An expected figure says when the grid cuts it short (`forecast.stet`, `forecast_wording.stet`) | It says "at least" just when an interval that it uses is incomplete, and never has "≤". The expected limit is incomplete just when the sensitivity is, and final just when that's complete and in steps of 0.01. A taller grid lowers no count's upper end, and the panel's "Extend the grid" keeps the step. | That a taller grid never lowers the sensitivity or changes a complete figure, that one extension completes them all, and the badge's words. |
 | The student's count is placed among the bands (`forecast.stet`) | It's inside the 68% band just when it's among that band's counts, ends included. Otherwise it's below or above the widest band that it's outside. | |
-| A rate is its figure divided by the exposure (`rate.stet`) | The division is rounded down or up, as asked, to three significant figures, and so is within one percent. One that's exact isn't moved. A rate is written with only digits and a point, and as "0" just when its figure is zero. | That the written rate is that rounded number, with the right digits and the point in the right place. |
+| A rate is its figure divided by the exposure (`rate.stet`) | The written number is the division rounded down or up, as asked, to three significant figures, and so is within one percent. One that's exact isn't moved. A rate is written with only digits and a point, and as "0" just when its figure is zero. | That it keeps just the trailing zeros that make up three figures. |
+| A rate rules out no signal of its interval, and "at least" never overstates (`rate.stet`, `conclusion.stet`, `forecast_wording.stet`) | A lower end, whatever follows "at least" and the sensitivity are rounded down, and a complete interval's upper end up. As they're written, one that's rounded down is never above the true rate, and one that's rounded up is never below it. So the two ends take in every signal between them. | |
 | A rate is no more fit to quote than its figure (`conclusion.stet`, `forecast_wording.stet`) | The result has a rate just when there's an interval and an exposure, and it's worked out from that interval's ends. It has "≤" if the interval is final, "on this grid" if it's provisional, and "at least" if it's incomplete. The sensitivity's rate says "at least" just when the sensitivity does, and never has "≤". | |
 
 The rest is checked like this:

@@ -13,10 +13,34 @@ pub type Rounding = down | up
 // Three figures, what the last of them is worth, and how far past the point it stands.
 data Rounded { figures: Int, last_place: Int, places: Int }
 
+// The number that a student reads in a written rate, in ten-millionths.
+spec fn value_of(text: Str) -> Int? {
+  (whole, fraction) = text.cut('.')
+  digits = fraction else return (try parsed_int(whole)) * one
+  if digits.size > most_places { return none }
+  (try parsed_int(whole)) * one
+    + (try parsed_int(digits)) * Int(10).power(most_places - digits.size)
+}
+
+// Whether a written rate is no higher than the signal's own, and whether it's no lower.
+spec fn is_at_most(text: Str, signal: Signal, exposure: Exposure) -> Bool {
+  value_of(text) is some(value) and value * exposure.units <= signal.units * 100_000_000
+}
+
+spec fn is_at_least(text: Str, signal: Signal, exposure: Exposure) -> Bool {
+  value_of(text) is some(value) and value * exposure.units >= signal.units * 100_000_000
+}
+
 pub fn written(signal: Signal, exposure: Exposure, rounding: Rounding) -> Text {
   require signal >= 0
   claim (result == "0") == (signal == 0)
   claim every byte in result.bytes { byte is '0'..='9' | '.' }
+  claim if signal > 0 and rounded(signal, exposure, rounding) returns number {
+    value_of(result) == some(number.figures * number.last_place)
+  }
+
+  claim if rounding == :down { is_at_most(result, signal, exposure) }
+  claim if rounding == :up { is_at_least(result, signal, exposure) }
 
   if signal == 0 { return "0" }
   Rounded { figures, last_place, places } = rounded(signal, exposure, rounding)
@@ -55,4 +79,16 @@ fn rounded(signal: Signal, exposure: Exposure, rounding: Rounding) -> Rounded {
     last_place *= 10
     places -= 1
   }
+}
+
+// Ends that are rounded outward, as they're written, take in the rate of every signal between them.
+pub proof fn rounding_outward_rules_out_no_signal(
+  lower: Signal,
+  signal: Signal,
+  upper: Signal,
+  exposure: Exposure,
+) {
+  require 0 <= lower <= signal <= upper <= setup.max_top
+  claim if written(lower, exposure, :down) returns text { is_at_most(text, signal, exposure) }
+  claim if written(upper, exposure, :up) returns text { is_at_least(text, signal, exposure) }
 }
