@@ -1,5 +1,5 @@
 // Helpers for the page tests, mostly for reading the charts back in their own units.
-import test_tabs { BoundingBox, BrowserTab, css }
+import test_tabs { BoundingBox, BrowserTab, css, open_blank_tab }
 
 // An attribute such as x="12.5%", for an axis that's `span` units long.
 pub fn measure(tab: BrowserTab, selector: Str, name: Str, span: F64) -> F64 {
@@ -86,4 +86,12 @@ pub fn in_forecast(label: Str) -> Text { css("#forecast button", text: label) }
 pub fn enter(tab: BrowserTab, field: Str, text: Str) {
   tab.type(field, text)
   tab.press("enter")
+}
+
+pub fn open_touch_tab(address: Str, width: Int) -> BrowserTab {
+  tab = open_blank_tab()
+  tab.add_touch_screen()
+  tab.resize(width, 800)
+  tab.visit(address)
+  tab
 }
