@@ -1,7 +1,7 @@
 // A press that follows typing, with no Enter between. The pointer stays where it went down, as a
 // student's does, so these need the page's layout.
 import test_tabs { BrowserTab, css, open_tab, wait }
-import ./reading { in_forecast, in_result, open_touch_tab }
+import ./reading { enter, in_forecast, in_result, open_touch_tab }
 
 with test_tabs
 
@@ -61,4 +61,66 @@ test "one tap takes a typed exposure, and extends the grid" {
   tap_in_place(tab, in_result("Extend the grid"))
   expect tab.texts(css("#limits, #rates"))
     == ["2.75 to 13.50 on this grid", "1.37 to 6.75 events per tonne-year on this grid"]
+}
+
+fn outcome(tab: BrowserTab) -> List<Text> {
+  wait(400ms)
+  [tab.address()] + tab.texts(css("#row-title, #held, #stacked, #result, .summary, tbody"))
+}
+
+// Each entry changes the height of the result or the expected limit, and leaves their buttons be.
+test "a press after typing does what it would after Enter, for each field and each kind of button" {
+  set_time_limit(120s)
+  (field, typed) = each(
+    ("Expected background", "12"),
+    ("Events observed", "0"),
+    ("Exposure", "2"),
+    ("Signals up to", "9"),
+  )
+  tab = open_laptop_tab("/")
+  for button in [
+    in_result("Refine to 0.01"),
+    in_forecast("Extend the grid"),
+    "95%",
+    "Previous count",
+    css("th:first-child button"),
+    css(".lessons strong", text: "A gap in the slice"),
+  ] {
+    var outcomes = List<List<Text>>()
+    for has_enter in [true, false] {
+      tab.visit("/?background=6")
+      tab.press("s")
+      if has_enter { enter(tab, field, typed) } else { tab.type(field, typed) }
+      click_in_place(tab, button)
+      outcomes.push(outcome(tab))
+    }
+
+    expect outcomes[1] == outcomes[0]
+  }
+}
+
+test "a button does what it said, even if the entry takes it away or puts another in its place" {
+  set_time_limit(120s)
+  is_touch = each(false, true)
+  tab = if is_touch { open_touch_tab("/", 390) } else { open_laptop_tab("/") }
+  for (query, field, typed, button, limits, rows) in [
+    ("", "Events observed", "10", in_result("Refine to 0.01"), "2.64 to at least 12.00", 1201),
+    ("top=4", "Signals up to", "20", in_result("Extend the grid"), "0.00 to 5.50 on this grid", 85),
+    (
+      "",
+      "Expected background",
+      "0",
+      in_forecast("Extend the grid"),
+      "1.50 to 8.50 on this grid",
+      53,
+    ),
+    ("top=20", "Signals up to", "8", in_forecast("Refine to 0.01"), "0.00 ≤ μ ≤ 5.59", 801),
+    ("", "Signals up to", "2", in_forecast("Finish the belt"), "0.00 to at least 2.00", 9),
+  ] {
+    tab.visit("/?{query}")
+    if button != in_forecast("Finish the belt") { tab.press("s") }
+    tab.type(field, typed)
+    if is_touch { tap_in_place(tab, button) } else { click_in_place(tab, button) }
+    expect tab.texts(css("#stacked, #limits")) == ["{rows} of {rows} rows", limits]
+  }
 }
