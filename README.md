@@ -70,6 +70,8 @@ sensitivity as rates too. The address holds the experiment, so it can be shared.
 - The background is from 0 to 20, the count from 0 to 30, and the grid's top from 1 to 50, in steps
   from 1 to 0.01. The confidence levels are the paper's four.
 - Stepping back leaves finished rows on the belt. A change to the experiment keeps your place.
+- One press of a button takes what was typed in a field, and then does what the button said, even if
+  the entry moves the button or takes it away.
 - A part of the address that makes no sense gets its default, with a warning.
 - On a phone, a belt with many counts labels half as many of them.
 - The left and right arrows take steps, except in a field, on a slider, or on the table, which they

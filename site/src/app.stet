@@ -9,11 +9,12 @@ import ./row_panel { RowPanel }
 import ./setup_panel { SetupPanel }
 import ./trials_panel { TrialsPanel }
 import ./bench
+import ./typing
 
 view Page() {
   var keys = shortcuts.Listener()
 
-  <main on.keydown={if @keys.press(event, controls.commands) is some(move) { bench.make(move) }}>
+  <main on.mount={typing.hold_entries_until_click()} on.keydown={if @keys.press(event, controls.commands) is some(move) { bench.make(move) }}>
     <header class="masthead">
       <h1>"Building a Confidence Belt"</h1>
       <p class="muted">
