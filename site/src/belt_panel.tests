@@ -251,3 +251,36 @@ test "an incomplete result has the warning too, and a phone shows all of it" {
   result = tab.bounding_box(css("#result"))
   expect 0.0 <= result.y and result.y + result.height <= tab.bounding_box(css(".controls")).y
 }
+
+// Those of the interval, its rate and the warning that are below the window or under the steps.
+fn out_of_view(tab: BrowserTab, window_height: Int) -> List<Str> {
+  steps = tab.bounding_box(css(".controls"))
+  expect tab.bounding_box(css("h1")).y >= 0.0 and steps.y + steps.height <= F64(window_height)
+  ["#limits", "#rates", "#warning"].filter(part => {
+    box = tab.bounding_box(css(part))
+    box.y + box.height > steps.y
+  })
+}
+
+test "in a short window, the interval, its rate and the whole warning are clear of the steps" {
+  (query, limits, rates, chance) = each(
+    (
+      "background=10&observed=2&step=hundredth&exposure=2",
+      "0.00 ≤ μ ≤ 1.14",
+      "0 ≤ rate ≤ 0.570 events per tonne-year",
+      "0.276%",
+    ),
+    (
+      "background=5.5&observed=0&step=twentieth&exposure=1.5",
+      "0.00 to 0.85 on this grid",
+      "0 to 0.567 events per tonne-year on this grid",
+      "0.408%",
+    ),
+  )
+  (width, height) = each((1366, 657), (1280, 720))
+  tab = open_tab("/?{query}")
+  tab.resize(width, height)
+  tab.click("Finish and slice")
+  expect tab.texts(css("#limits, #rates, #warning")) == [limits, rates, warning_of(chance)]
+  expect out_of_view(tab, height) == []
+}
