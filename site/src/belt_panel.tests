@@ -284,3 +284,24 @@ test "in a short window, the interval, its rate and the whole warning are clear 
   expect tab.texts(css("#limits, #rates, #warning")) == [limits, rates, warning_of(chance)]
   expect out_of_view(tab, height) == []
 }
+
+// These are final, provisional and incomplete, with long and short explanations and figures.
+test "so are those of any result with a warning, in a laptop's windows from the shortest up" {
+  set_time_limit(120s)
+  query = each(
+    "background=20&observed=0&step=hundredth&top=3&exposure=1000",
+    "background=20&observed=9&step=twentieth&confidence=cl68&exposure=0.001",
+    "background=10&observed=2&confidence=cl99&top=1&exposure=1000",
+    "background=5.5&observed=0&step=twentieth&top=1&exposure=1000",
+    "background=10&observed=2&step=hundredth&top=2&exposure=2",
+  )
+  tab = open_tab("/?{query}")
+  tab.press("s")
+  for width in [1280, 1366, 1920] {
+    for height in [657, 690, 720, 768, 769, 800, 950] {
+      tab.resize(width, height)
+      expect out_of_view(tab, height) == []
+      expect overprinted(tab, "#belt text") == []
+    }
+  }
+}
