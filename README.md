@@ -26,6 +26,8 @@ sensitivity as rates too. The address holds the experiment, so it can be shared.
 - **A count far below the background gets a warning.** A sliced result has it just when background
   alone gives that count or fewer less than 1% of the time. It depends on neither the confidence
   level nor the grid, and never changes the interval or its badge.
+- The warning comes before the explanation. In a laptop's window, down to 657 pixels high, the belt
+  shrinks so that the interval, its rate and the whole warning are in view without scrolling.
 - **The expected limit supposes no signal,** and waits for a finished belt. The "16% count" is the
   lowest that background alone stays at or under at least 16% of the time. The median is the upper
   end of the 50% count's interval, the 68% band runs from the 16% count's to the 84% count's, and

@@ -31,6 +31,11 @@
   .plot .leftward { text-anchor: end }
 }
 
+/* In a laptop's short window, the chart gives up some height to keep a warning above the steps. */
+@media (min-width: 60.01rem) {
+  :global(.panel:has(#warning)) .plot { min-height: clamp(11.5rem, 100dvh - 31rem, 15rem) }
+}
+
 @media (max-width: 26rem) {
   #belt :global(.spare) { display: none }
 }

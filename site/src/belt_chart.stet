@@ -7,7 +7,8 @@ import ./plot { Bands, CountTicks, ValueTick }
 // Beyond this many, rows are too thin to draw a line between.
 const most_ruled_rows = 81
 
-// The percentages of the chart's height that labels need, when the chart is at its smallest.
+// The percentages of the chart's height that labels need, when the chart is at its smallest. A
+// warning can make it smaller still, but then the interval starts at zero and has only one label.
 const room_for_two_labels = 15.0
 const room_for_second_line = 6.0
 

@@ -49,6 +49,9 @@ view Conclusion() {
       "Refine to {Step.hundredth.size}"
     </button>
   }
+  if conclusion.warning(bench.work.belt.background, bench.observed) is some(warning) {
+    <p id="warning" class="alert warning">{warning}</p>
+  }
   <p class="explanation">
     {conclusion.explain(bench.verdict, bench.observed)}
     if bench.verdict.is_complete and bench.found is some(span) {
@@ -57,7 +60,4 @@ view Conclusion() {
       </span>
     }
   </p>
-  if conclusion.warning(bench.work.belt.background, bench.observed) is some(warning) {
-    <p id="warning" class="alert warning">{warning}</p>
-  }
 }
