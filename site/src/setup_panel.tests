@@ -1,4 +1,7 @@
 import test_tabs { css, open_tab }
+import ./belt { Belt }
+import ./conclusion
+import ./interval
 import ./reading { enter }
 
 with test_tabs
@@ -71,4 +74,35 @@ test "the longest exposure can be read in its field, on a phone too" {
   tab = open_tab("/?exposure=888.888")
   tab.resize(each(320, 1366), 768)
   expect not tab.overflows_horizontally(css("html, .setup, #exposure, #exposure-unit"))
+}
+
+// test/held_keys.mjs checks that the page keeps up.
+test "while a key is held on the slider, each result belongs to the background that's shown" {
+  tab = open_tab("/?background=0&top=10")
+  tab.press("s")
+  tab.focus("Slide the background")
+  tab.key_down("right")
+  for tenths in 2..=60 {
+    tab.key_repeat("right")
+    background = F64(tenths) / 10.0
+    belt = Belt(background, :cl90, Grid { top: 10, step: :quarter })
+    expect tab.value("Expected background") == "{background}"
+    expect tab.value("Slide the background") == "{background}"
+    expect tab.texts(css("#limits"))
+      == [conclusion.limits(belt, interval.slice(belt, 4), interval.judge(belt, 4))]
+  }
+}
+
+test "a key that's held past the slider's end leaves it there, and one press takes it back" {
+  set_time_limit(120s)
+  tab = open_tab("/?background=19.8&top=50&step=hundredth")
+  tab.press("s")
+  tab.focus("Slide the background")
+  tab.key_down("right")
+  for _ in 0..3 { tab.key_repeat("right") }
+  tab.key_up("right")
+  expect tab.value("Expected background") == "20"
+  expect tab.texts(css("#limits")) == ["0.00 ≤ μ ≤ 0.98"]
+  tab.press("left")
+  expect tab.value("Expected background") == "19.9"
 }

@@ -1,20 +1,32 @@
 #!/usr/bin/env node
 // Holds keys down on the largest belts, in Chromium and in real time. A page test can't, since its
-// clock stands still while the page works. Run `stet build` first, from the project's top.
+// browser draws a frame after every key, and its clock stands still while the page works.
+//
+// The page may do no more work than it can draw, which holds on a machine of any speed. With
+// --timed, the holds are longer, and the page has to keep up with the clock too.
 import { spawn } from "node:child_process"
 import { mkdtempSync, readFileSync, rmSync } from "node:fs"
 import { createServer } from "node:http"
 import { tmpdir } from "node:os"
 import { setTimeout as sleep } from "node:timers/promises"
 
-const site = process.env.SITE ?? "site/tmp/site"
-const [repeats, repeatsPerSecond, longestWait] = [200, 30, 2000]
+const site = process.env.SITE
+const isTimed = process.argv.includes("--timed")
+const [repeats, repeatsPerSecond, longestWait] = [isTimed ? 200 : 10, 30, 2000]
 const keyCodes = { ArrowLeft: 37, ArrowUp: 38, ArrowRight: 39, ArrowDown: 40, s: 83 }
 const backgroundSlider = '[aria-label="Slide the background"]'
+const heaviest = "background=20&confidence=cl99&top=50"
 
-// Each is an experiment in steps of 0.01, what has the focus, the key, and any result to expect.
+// Each is an experiment in steps of 0.01, what has the focus, the key, and any result that a
+// long hold ends on.
 const holds = [
   ["background=0&top=50", backgroundSlider, "ArrowRight", "20: 0.00 ≤ μ ≤ 0.98"],
+  [heaviest, backgroundSlider, "ArrowLeft"],
+  ["background=0&top=1&confidence=cl99&observed=30", backgroundSlider, "ArrowRight"],
+  [`${heaviest}&observed=0`, '[aria-label="Slide the observation"]', "ArrowRight", "20: 0.00 ≤ μ ≤ 26.83"],
+  [heaviest, "#belt", "ArrowUp"],
+  [heaviest, "#belt", "ArrowDown"],
+  [heaviest, "#result", "ArrowRight"],
 ]
 
 const server = createServer((request, response) => {
@@ -26,7 +38,9 @@ const server = createServer((request, response) => {
 
 const profile = mkdtempSync(`${tmpdir()}/held-keys-`)
 const flags = ["--headless", "--remote-debugging-pipe", "--window-size=1366,900"]
-if (process.env.STET_NO_BROWSER_SANDBOX) flags.push("--no-sandbox")
+
+// Root can't have Chromium's sandbox.
+if (process.getuid() == 0) flags.push("--no-sandbox")
 const chromium = spawn(process.env.CHROME_PATH ?? "chromium", [...flags, `--user-data-dir=${profile}`], {
   stdio: ["ignore", "ignore", "ignore", "pipe", "pipe"],
   timeout: 480_000,
@@ -65,20 +79,40 @@ function sendKey(type, key, autoRepeat = false) {
   return send("Input.dispatchKeyEvent", { type, key, autoRepeat, windowsVirtualKeyCode: keyCodes[key] })
 }
 
-// Notes what the page shows just after each frame is drawn.
+// Notes what each frame shows, and how many rankings were worked out for it.
 function watchFrames(focused) {
-  document.querySelector(focused).focus()
+  const find = selector => document.querySelector(selector)
+  let ranking = find("tbody").textContent, rankings = 0
+  new MutationObserver(() => {
+    if (find("tbody").textContent != ranking) rankings += 1
+    ranking = find("tbody").textContent
+  }).observe(find("#ranking"), { subtree: true, childList: true, characterData: true })
+
   window.drawn = []
   const note = () => {
-    const [field, slider] = document.querySelectorAll("#background, #background + input")
-    const [limits, row] = ["#limits", "#row-title"].map(id => document.querySelector(id).textContent)
-    const count = document.querySelector("#observed").value
-    drawn.push({ at: Date.now(), result: `${field.value}: ${limits}`, slider: slider.value, row, count })
+    const background = find("#background").value
+    drawn.push({
+      at: Date.now(),
+      rankings,
+      isInStep: Number(background) == Number(find("#background + input").value),
+      result: `${background}: ${find("#limits").textContent}`,
+      shows: `${background} ${find("#observed").value} ${ranking}`,
+    })
+    rankings = 0
   }
+
+  // A new observer is called just before the frame is painted.
   const watch = () => {
-    setTimeout(note)
+    const observer = new ResizeObserver(() => {
+      observer.disconnect()
+      note()
+    })
+    observer.observe(document.body)
     requestAnimationFrame(watch)
   }
+
+  find(focused).focus()
+  note()
   watch()
 }
 
@@ -99,19 +133,24 @@ async function hold([query, focused, key, expected]) {
 
   const released = Date.now()
   await sendKey("keyUp", key)
-  await sleep(longestWait)
-  const frames = await inPage(() => new Promise(done => setTimeout(() => done(drawn), 200)))
-  const shows = ({ at, ...shown }) => JSON.stringify(shown)
-  const changes = frames.filter((frame, at) => at > 0 && shows(frame) != shows(frames[at - 1]))
-  const moves = changes.filter(frame => frame.at < released).length
+  if (isTimed) await sleep(longestWait)
+  const frames = await inPage(async () => {
+    for (let waited = 0; waited < 3; waited++) await new Promise(requestAnimationFrame)
+    return drawn
+  })
+
+  const changes = frames.filter((frame, at) => at > 0 && frame.shows != frames[at - 1].shows)
+  const mostRankings = Math.max(...frames.map(frame => frame.rankings))
   const longestGap = Math.max(...frames.slice(1).map((frame, at) => frame.at - frames[at].at))
   const settled = Math.max((changes.at(-1)?.at ?? released) - released, 0)
   const { result } = frames.at(-1)
-  const passed =
-    moves >= 2 && Math.max(longestGap, settled) <= longestWait && result == (expected ?? result)
+  const isInStep = changes.length > 0 && mostRankings <= 1 && frames.every(frame => frame.isInStep)
+  const isInTime = Math.max(longestGap, settled) <= longestWait && result == (expected ?? result)
+  const passed = isInStep && (isInTime || !isTimed)
   console.log(
-    `${passed ? "ok" : "FAILED"}: ${key} in ${focused} with ${query} moved ${moves} times, drew ` +
-      `nothing for ${longestGap} ms, and settled ${settled} ms after its release on "${result}"`,
+    `${passed ? "ok" : "FAILED"}: ${key} in ${focused} with ${query}\n` +
+      `  ${changes.length} changes were drawn, with up to ${mostRankings} rankings for one frame ` +
+      `and ${longestGap} ms between two.\n  It settled in ${settled} ms, on "${result}".`,
   )
   return passed
 }
