@@ -76,6 +76,9 @@ sensitivity as rates too. The address holds the experiment, so it can be shared.
   the entry moves the button or takes it away.
 - A part of the address that makes no sense gets its default, with a warning.
 - On a phone, a belt with many counts labels half as many of them.
+- **A result on the screen always belongs to the background shown with it,** even while a slider
+  moves. On a large belt, a held key moves the slider, its field and the result together, in jumps.
+- A held key takes steps no faster than the page can draw them. Each separate press counts.
 - The left and right arrows take steps, except in a field, on a slider, or on the table, which they
   scroll.
 

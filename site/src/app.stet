@@ -14,7 +14,12 @@ import ./typing
 view Page() {
   var keys = shortcuts.Listener()
 
-  <main on.mount={typing.hold_entries_until_click()} on.keydown={if @keys.press(event, controls.commands) is some(move) { bench.make(move) }}>
+  <main
+    on.mount={typing.hold_entries_until_click()}
+    on.keydown={
+      if @keys.press(event, controls.commands) is some(move) { bench.make_by_key(move, event) }
+    }
+  >
     <header class="masthead">
       <h1>"Building a Confidence Belt"</h1>
       <p class="muted">

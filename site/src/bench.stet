@@ -1,4 +1,5 @@
 // The page's state: the experiment, and how far its belt has been built.
+import page { Window }
 import router
 import widgets/toasts
 import ./address
@@ -22,6 +23,10 @@ pub var work = opening(address.read().experiment)
 pub var observed: Observed = address.read().experiment.observed
 pub var exposure: Exposure? = address.read().experiment.exposure
 pub var is_playing = false
+
+// Where the background's slider has got to since the last frame, if it has moved.
+var slid_background: Background? = none
+pub live slider_background: Background = @slid_background else @work.belt.background
 
 live experiment = Experiment {
   background: @work.belt.background,
@@ -90,6 +95,20 @@ pub fn make(move: Move) {
   }
 }
 
+// A held key can repeat faster than a large belt's rows can be drawn. So a repeat is dropped while
+// the last step is still unseen, and the steps stop when the key is let go.
+pub fn make_by_key(move: Move, key: KeyEvent) {
+  if key.repeat and wait_for_frame.running { return }
+  make(move)
+  wait_for_frame()
+}
+
+action wait_for_frame() {
+  skip if running
+
+  _ = await Window.next_frame()
+}
+
 pub fn show_row(at: Size) {
   @is_playing = false
   @work.show_row(at)
@@ -120,6 +139,7 @@ task play {
 pub fn show_finished(experiment: Experiment, signal: Signal) {
   @observed = experiment.observed
   @exposure = experiment.exposure
+  @slid_background = none
   rebuild(experiment.background, experiment.confidence, experiment.grid)
   show_row(experiment.grid.row_at_or_below(signal))
   make(:slice)
@@ -129,7 +149,19 @@ pub fn set_observed(count: Observed) { @observed = count }
 pub fn set_exposure(given: Exposure?) { @exposure = given }
 
 pub fn set_background(background: Background) {
+  @slid_background = none
   rebuild(background, @work.belt.confidence, @work.belt.grid)
+}
+
+pub fn slide_background(background: Background) { @slid_background = background }
+
+// A slider can move faster than belts can be built, so each frame gets just the latest. That's
+// built before the frame is drawn, so the slider is never seen ahead of its result.
+task follow_slider {
+  run while @slid_background is not none
+
+  _ = await Window.next_frame()
+  if @slid_background is some(background) { set_background(background) }
 }
 
 pub fn set_confidence(confidence: Confidence) {

@@ -28,9 +28,9 @@ view BackgroundField() {
       min="0"
       max={setup.max_background}
       step="0.1"
-      value={bench.work.belt.background}
+      value={bench.slider_background}
       on.keydown={keep_arrows(event)}
-      on.input={bench.set_background(value)}
+      on.input={bench.slide_background(value)}
     />
   </div>
 }
