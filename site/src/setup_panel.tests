@@ -2,7 +2,7 @@ import test_tabs { css, open_tab }
 import ./belt { Belt }
 import ./conclusion
 import ./interval
-import ./reading { enter }
+import ./reading { enter, open_touch_tab }
 
 with test_tabs
 
@@ -105,4 +105,16 @@ test "a key that's held past the slider's end leaves it there, and one press tak
   expect tab.texts(css("#limits")) == ["0.00 ≤ μ ≤ 0.98"]
   tab.press("left")
   expect tab.value("Expected background") == "19.9"
+}
+
+test "on a phone, a background can be read in full, whether it's typed or from the address" {
+  set_time_limit(120s)
+  tab = open_touch_tab("/", each(320, 390, 430))
+  for background in ["0.005", "12.25", "19.875"] {
+    enter(tab, "Expected background", background)
+    expect not tab.overflows_horizontally(css("#background"))
+    tab.visit("/?background={background}")
+    expect tab.value("Expected background") == background
+    expect not tab.overflows_horizontally(css("#background"))
+  }
 }
