@@ -118,3 +118,15 @@ test "on a phone, a background can be read in full, whether it's typed or from t
     expect not tab.overflows_horizontally(css("#background"))
   }
 }
+
+// The digits are all as wide as each other.
+test "every field has room for its longest entry, at any width, with a finger or a mouse" {
+  set_time_limit(120s)
+  address = "/?background=18.888&observed=28&exposure=888.888&top=48&step=half"
+  tab = if each(true, false) { open_touch_tab(address, 320) } else { open_tab(address) }
+  for width in [320, 360, 390, 430, 640, 641, 960, 1366] {
+    tab.resize(width, 800)
+    expect not tab.overflows_horizontally(css("html, .setup, .setup :is(input, select)"))
+    expect tab.bounding_boxes(css("input[type=range]")).all(slider => slider.width >= 60.0)
+  }
+}
