@@ -75,6 +75,7 @@ sensitivity as rates too. The address holds the experiment, so it can be shared.
 - One press of a button takes what was typed in a field, and then does what the button said, even if
   the entry moves the button or takes it away.
 - A part of the address that makes no sense gets its default, with a warning.
+- A background of up to six characters reads in full in its field, on screens from 320 pixels wide.
 - On a phone, a belt with many counts labels half as many of them.
 - **A result on the screen always belongs to the background shown with it,** even while a slider
   moves. On a large belt, a held key moves the slider, its field and the result together, in jumps.

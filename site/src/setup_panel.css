@@ -8,11 +8,12 @@
 .grid-fields { display: flex; gap: 1rem }
 label, .choice > span { font-size: 0.85rem; font-weight: 600 }
 
-input:not([type="range"]), select { width: 5.25rem; font-weight: 400 }
+input[inputmode], select { width: 5.25rem; font-weight: 400 }
 input[type="range"] { width: 100%; min-width: 0 }
 
 @media (max-width: 40rem) {
   .panel.setup { column-gap: 0.75rem }
-  .with-slider { flex-basis: 9rem }
-  input:not([type="range"], #exposure) { width: 3.75rem }
+  .with-slider { flex-basis: 8rem }
+  .with-slider:has(#background) { flex-basis: 9.5rem }
+  input[inputmode="numeric"] { width: 3.75rem }
 }
