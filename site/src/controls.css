@@ -24,3 +24,9 @@ button { white-space: nowrap }
   button, .steady { min-width: 0; padding-inline: 0.6rem }
   button:not(.primary) span { display: none }
 }
+
+/* A touch screen's buttons are larger, and would make the smallest phone scroll sideways. */
+@media (max-width: 21rem) {
+  .controls, .cluster { gap: 0.125rem }
+  .controls { padding-inline: 0.2rem }
+}
