@@ -1,5 +1,5 @@
 import test_tabs { css, open_tab }
-import ./reading { crowded_limits, overprinted, struck_ranks }
+import ./reading { crowded_limits, least_count_gap, overprinted, struck_ranks }
 
 with test_tabs
 
@@ -53,5 +53,13 @@ test "the dashed line strikes through no rank, at any step of a narrow or a wide
   for _ in 0..36 {
     tab.click("Next count")
     if tab.is_visible(css("#ratios .newest")) { expect struck_ranks(tab) == [] }
+  }
+}
+
+test "on a small phone, the counts under the row's charts stand as clear as the belt's" {
+  tab = open_tab("/")
+  tab.resize(320, 768)
+  for chart in ["#probabilities", "#ratios"] {
+    expect least_count_gap(tab, chart) >= least_count_gap(tab, "#belt")
   }
 }

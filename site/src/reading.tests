@@ -95,3 +95,11 @@ pub fn open_touch_tab(address: Str, width: Int) -> BrowserTab {
   tab.visit(address)
   tab
 }
+
+// The least space between two neighboring counts under a chart, in pixels.
+pub fn least_count_gap(tab: BrowserTab, chart: Str) -> F64 {
+  ticks = tab.bounding_boxes(css("{chart} .count-tick"))
+  expect ticks.size >= 3
+  gaps = List.filled_by(ticks.size - 1, at => ticks[at + 1].x - ticks[at].x - ticks[at].width)
+  gaps.min() else panic("there are no gaps")
+}
