@@ -76,7 +76,8 @@ sensitivity as rates too. The address holds the experiment, so it can be shared.
   the entry moves the button or takes it away.
 - A part of the address that makes no sense gets its default, with a warning.
 - A background of up to six characters reads in full in its field, on screens from 320 pixels wide.
-- On a phone, a belt with many counts labels half as many of them.
+- On a phone, a belt with many counts labels half as many of them, and a row with many labels a third
+  as many, so that there's clear space between the counts.
 - **A result on the screen always belongs to the background shown with it,** even while a slider
   moves. On a large belt, a held key moves the slider, its field and the result together, in jumps.
 - A held key takes steps no faster than the page can draw them. Each separate press counts.

@@ -61,6 +61,7 @@ test "on a small phone, the counts under the row's charts stand as clear as the 
   tab.resize(320, 768)
   for chart in ["#probabilities", "#ratios"] {
     expect least_count_gap(tab, chart) >= least_count_gap(tab, "#belt")
+    expect tab.texts(css("{chart} .count-tick")).join(" ") == "0 3 6 9 12 15"
   }
 }
 

@@ -4,6 +4,9 @@ import ./plot { Bands, CountTicks, ValueTick, percent }
 import ./poisson { one_percent }
 import ./row { Row }
 
+// A phone keeps every third label of a crowded axis.
+const phone_thinning = 3
+
 // `place` is the count's position in the ranking, from zero.
 data Column { key count: Int, place: Int, probability: Int, best_probability: Int, ratio: F64 }
 
@@ -46,7 +49,7 @@ pub view ProbabilityChart() {
       for tick in 0..=ceiling by spacing {
         <ValueTick y={percent(1.0 - F64(tick) / F64(ceiling))} label="{tick}%"/>
       }
-      <CountTicks counts={@counts}/>
+      <CountTicks counts={@counts} thinning={phone_thinning}/>
       for column in @columns {
         <Marks place={column.place}>
           <Bar
@@ -86,7 +89,7 @@ pub view RatioChart() {
       for tick in [0, 5, 10] {
         <ValueTick y={F64(100 - tick * 10)} label={(F64(tick) / 10.0).to_fixed(1)}/>
       }
-      <CountTicks counts={@counts}/>
+      <CountTicks counts={@counts} thinning={phone_thinning}/>
       if bench.work.entered().last() is some(newest) {
         y = percent(1.0 - newest.ratio)
         <line class="waterline" x1="0" x2="100%" y1="{y}%" y2="{y}%"/>
