@@ -2,7 +2,7 @@
 
 A web page that constructs a Feldman–Cousins interval count by count, to show a new physicist how a
 handful of events becomes a limit on a signal. It has no server. It's written in Stet, whose pages
-are experimental, and has only been tried in Chromium.
+are experimental, and has only been tried in Chromium. A high-contrast theme isn't supported.
 
 Enter the expected background and the events observed. **Next count** admits one count to the open
 row, **Next row** stacks a whole row, and **Play** does the rest. **Finish and slice** reads the
@@ -12,7 +12,8 @@ would give, six cases to try, and the keys. Enter an **Exposure** to have the re
 sensitivity as rates too. The address holds the experiment, so it can be shared.
 
     stet run --watch    # serves it at http://127.0.0.1:8080, with Node 22.15 or later
-    stet test           # runs the tests, some of them in Chromium
+    stet test --scripts # runs the tests, some of them in Chromium
+    slow/held_keys.sh   # times keys that are held down on the largest belts
     stet prove          # proves the claims
     stet release        # writes the site to site/dist
 
@@ -26,8 +27,8 @@ sensitivity as rates too. The address holds the experiment, so it can be shared.
 - **A count far below the background gets a warning.** A sliced result has it just when background
   alone gives that count or fewer less than 1% of the time. It depends on neither the confidence
   level nor the grid, and never changes the interval or its badge.
-- The warning comes before the explanation. In a laptop's window, down to 657 pixels high, the belt
-  shrinks so that the interval, its rate and the whole warning are in view without scrolling.
+- The warning comes before the explanation. In a window of 1280 by 657 or more, the interval, its
+  rate and the whole warning are in view without scrolling. The belt shrinks to make room.
 - **The expected limit supposes no signal,** and waits for a finished belt. The "16% count" is the
   lowest that background alone stays at or under at least 16% of the time. The median is the upper
   end of the 50% count's interval, the 68% band runs from the 16% count's to the 84% count's, and
@@ -140,6 +141,14 @@ The rest is checked like this:
   the observation's line, and that the ratio chart's dashed line strikes through no rank.
   `forecast_chart.tests` checks that no label of the expected limit covers another or leaves its
   panel, and `row_panel.tests` that the meter's target mark touches none.
+- **Other tests of the screen.** `conclusion.tests` reads generated rates back, and compares them
+  with the signals that the belt accepts. `typing.tests` presses buttons straight after typing, by
+  mouse and by finger. `belt_panel.tests` checks that the warning is in view in windows from 1280 by
+  657 up, `setup_panel.tests` that each field has room for its entry, and `plot.tests` that the
+  counts under every chart are at least 6 pixels apart.
+- **Held keys** are tried on the built page, in real time. `test/held_keys.mjs` checks that the page
+  works out no more than it draws, and that each frame's slider agrees with its field.
+  `slow/held_keys.sh` also checks that it draws, and settles, within two seconds.
 - **Checked at run time:** that a row can be filled, that a probability is from 0 to 1, that a
   ratio is a number, that a mean is small enough to rank, that a rate's figure is from 0 to 50, and
   that a row which a handler asks for is on the belt.
