@@ -1,5 +1,5 @@
 import test_tabs { BrowserTab, css, open_tab, wait }
-import ./reading { enter }
+import ./browsing { enter }
 
 with test_tabs
 

@@ -1,6 +1,7 @@
 // The expected figures in the page tests were worked out separately, in 40-digit arithmetic.
 import test_tabs { css, open_tab }
-import ./reading { belt_cells, in_result }
+import ./browsing { enter, in_result, open_sliced }
+import ./reading { belt_cells }
 
 with test_tabs
 
@@ -40,7 +41,7 @@ test "the largest experiment works on the finest grid" {
   tab.type("Slide the background", "20")
   tab.type("Slide the observation", "30")
   tab.click("99%")
-  reading.enter(tab, "Signals up to", "50")
+  enter(tab, "Signals up to", "50")
   tab.click("Finish and slice")
   expect tab.texts(css("#stacked")) == ["201 of 201 rows"]
   tab.click(in_result("Refine to 0.01"))
@@ -51,9 +52,8 @@ test "the largest experiment works on the finest grid" {
 }
 
 test "the page fits a phone" {
-  tab = open_tab("/")
+  tab = open_sliced()
   tab.resize(360, 740)
-  tab.press("s")
   expect tab.is_visible(css("#limits")) and not tab.overflows_horizontally(css("html"))
 }
 

@@ -1,5 +1,6 @@
 import test_tabs { BrowserTab, css, open_tab, wait }
-import ./reading { belt_cells, crowded_limits, encloses, enter, in_result, measure, overprinted }
+import ./browsing { enter, in_result, open_sliced }
+import ./reading { belt_cells, crowded_limits, encloses, measure, overprinted }
 import ./setup { Confidence, Step }
 
 with test_tabs
@@ -83,8 +84,7 @@ test "the badge, the chart, the explanation and the offer all agree with each ve
     ("background=2.5&observed=0&top=1&step=twentieth", "0.80 ↑ incomplete", "ends in a gap", false),
     ("observed=10&top=2", "", "None of these rows accepts 10 events", false),
   )
-  tab = open_tab("/?{query}")
-  tab.press("s")
+  tab = open_sliced(query)
   expect (tab.texts(css("#belt .limit")).last() else "") == chart
   expect tab.has_text(css(".explanation"), explanation)
   expect tab.has_text(css("#verdict"), "Incomplete") == not is_complete
@@ -98,8 +98,7 @@ test "the badge, the chart, the explanation and the offer all agree with each ve
 }
 
 test "a finished belt is drawn above the open row too, with a shadow as tall as the interval" {
-  tab = open_tab("/?observed=6")
-  tab.press("s")
+  tab = open_sliced("observed=6")
   expect belt_cells(tab, ".stacked", 23.0, 49.0).filter(cell => cell.0 == 6) == [(6, 1, 33)]
   expect measure(tab, "#belt .shadow", "y", 49.0).is_near(49.0 - 33.5, 0.001)
   expect measure(tab, "#belt .shadow", "height", 49.0).is_near(32.0, 0.001)
@@ -138,28 +137,24 @@ test "only a narrow belt leaves out every other count" {
 }
 
 test "both limits of a short interval can be read on the chart" {
-  tab = open_tab("/?observed=21")
-  tab.press("s")
+  tab = open_sliced("observed=21")
   expect tab.texts(css("#belt .limit")).join(" to ") == "11.00 to 12.00 ↑ incomplete"
   expect overprinted(tab, "#belt .limit") == []
 }
 
 test "the label of an interval that ends in a gap stands clear of the sliced column" {
-  tab = open_tab("/?background=2.5&observed=0&top=1&step=twentieth")
-  tab.press("s")
+  tab = open_sliced("background=2.5&observed=0&top=1&step=twentieth")
   expect tab.texts(css("#belt .limit")) == ["0.80 ↑ incomplete"]
   expect crowded_limits(tab) == []
 }
 
 test "a count far below the background isn't said to be explained by it" {
-  tab = open_tab("/?background=20&observed=0")
-  tab.press("s")
+  tab = open_sliced("background=20&observed=0")
   expect tab.has_text(css(".explanation"), "The row for no signal accepts 0 events")
 }
 
 test "a coarse grid's interval isn't offered as a limit until it's refined" {
-  tab = open_tab("/?observed=0&step=whole")
-  tab.press("s")
+  tab = open_sliced("observed=0&step=whole")
 
   // No events have a chance of 4.97% here, so there's no warning.
   expect conclusion_of(tab) == ["0.00 to 0.00 on this grid", "Provisional upper limit"]
@@ -170,16 +165,14 @@ test "a coarse grid's interval isn't offered as a limit until it's refined" {
 }
 
 test "refining makes a two-sided interval final" {
-  tab = open_tab("/?background=1&observed=3")
-  tab.press("s")
+  tab = open_sliced("background=1&observed=3")
   expect conclusion_of(tab) == ["0.25 to 6.25 on this grid", "Provisional two-sided"]
   tab.click(in_result("Refine to 0.01"))
   expect conclusion_of(tab) == ["0.11 ≤ μ ≤ 6.42", "Two-sided, 90% CL"]
 }
 
 test "refining can show that a provisional interval's grid ends in a gap" {
-  tab = open_tab("/?background=2.5&observed=0&top=1")
-  tab.press("s")
+  tab = open_sliced("background=2.5&observed=0&top=1")
   expect conclusion_of(tab) == ["0.00 to 0.75 on this grid", "Provisional upper limit"]
   tab.click(in_result("Refine to 0.01"))
   expect conclusion_of(tab) == ["0.00 to at least 0.84", "Incomplete, 90% CL"]
@@ -187,8 +180,7 @@ test "refining can show that a provisional interval's grid ends in a gap" {
 
 test "a result is fit to quote just when it's complete and in steps of 0.01" {
   (step, confidence) = (Step.all[each(0..6)], each(Confidence.cl68, :cl99))
-  tab = open_tab("/?background=0.5&top=14&step={step.name}&confidence={confidence.name}")
-  tab.press("s")
+  tab = open_sliced("background=0.5&top=14&step={step.name}&confidence={confidence.name}")
 
   // At either level, these give an upper limit, a two-sided interval, one cut off, and a miss.
   for (observed, is_complete) in [(0, true), (5, true), (14, false), (30, false)] {
@@ -216,8 +208,7 @@ test "a count far below the background is warned of, once the belt is sliced" {
 }
 
 test "the warning follows the count, and goes by the chance of that many or fewer" {
-  tab = open_tab("/?background=10&observed=2")
-  tab.press("s")
+  tab = open_sliced("background=10&observed=2")
   expect conclusion_of(tab)
     == ["0.00 to 0.75 on this grid", "Provisional upper limit", warning_of("0.276%")]
 
@@ -227,8 +218,7 @@ test "the warning follows the count, and goes by the chance of that many or fewe
 }
 
 test "the warning follows the background" {
-  tab = open_tab("/?background=4.6&observed=0")
-  tab.press("s")
+  tab = open_sliced("background=4.6&observed=0")
   expect conclusion_of(tab) == ["0.00 to 0.50 on this grid", "Provisional upper limit"]
   enter(tab, "Expected background", "4.61")
   expect conclusion_of(tab)
@@ -236,9 +226,8 @@ test "the warning follows the background" {
 }
 
 test "an incomplete result has the warning too, and a phone shows all of it" {
-  tab = open_tab("/?background=10&observed=2&confidence=cl99&top=1")
+  tab = open_sliced("background=10&observed=2&confidence=cl99&top=1")
   tab.resize(each(320, 390), 640)
-  tab.press("s")
   expect conclusion_of(tab) == ["0.00 to at least 1.00", "Incomplete, 99% CL", warning_of("0.276%")]
   expect not tab.overflows_horizontally(css("html, #result, #result > *"))
   for part in tab.bounding_boxes(css("#result > *")) {
@@ -295,8 +284,7 @@ test "so are those of any result with a warning, in a laptop's windows from the 
     "background=5.5&observed=0&step=twentieth&top=1&exposure=1000",
     "background=10&observed=2&step=hundredth&top=2&exposure=2",
   )
-  tab = open_tab("/?{query}")
-  tab.press("s")
+  tab = open_sliced(query)
   for width in [1280, 1366, 1920] {
     for height in [657, 690, 720, 768, 769, 800, 950] {
       tab.resize(width, height)

@@ -1,8 +1,8 @@
 // No proof covers the handlers, which could hand the rules another experiment than the student's.
-import test_tabs { BrowserTab, css, open_tab, wait }
+import test_tabs { BrowserTab, css, wait }
+import ./browsing { enter, open_sliced }
 import ./conclusion
 import ./forecast_wording
-import ./reading { enter }
 import ./setup { Step }
 
 with test_tabs
@@ -83,7 +83,7 @@ fn expect_conclusion(tab: BrowserTab, asked: Experiment) {
 }
 
 fn follow(changes: [Change]) {
-  tab = open_tab("/?background=1.5&observed=7&confidence=cl95&top=14&step=half&exposure=0.7")
+  tab = open_sliced("background=1.5&observed=7&confidence=cl95&top=14&step=half&exposure=0.7")
   var asked = Experiment {
     background: 1.5,
     observed: 7,
@@ -92,7 +92,6 @@ fn follow(changes: [Change]) {
     exposure: 0.7,
   }
 
-  tab.press("s")
   expect_conclusion(tab, asked)
   for change in changes {
     apply(change, tab, edit asked)

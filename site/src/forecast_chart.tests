@@ -1,4 +1,5 @@
 import test_tabs { BrowserTab, css, open_tab }
+import ./browsing { open_sliced }
 import ./reading { encloses, measure, overprinted, whole }
 
 with test_tabs
@@ -22,8 +23,7 @@ fn shading_of(tab: BrowserTab, band: Band, top: F64) -> (Int, Int) {
 }
 
 test "the chart has each averaged count's upper end and chance, the median and the bands" {
-  tab = open_tab("/")
-  tab.press("s")
+  tab = open_sliced()
   expect ends_of(tab, 12.0) == [75, 175, 300, 425, 550, 675, 825, 950, 1075, 1200, 1200, 1200]
   expect hundredths(tab, ".median", "y1", 12.0) == 425
   expect shading_of(tab, :inner, 12.0) == (175, 675) and shading_of(tab, :outer, 12.0) == (75, 950)
@@ -44,14 +44,12 @@ test "the chart has each averaged count's upper end and chance, the median and t
 }
 
 test "a band whose upper end is incomplete is shaded to the top of the chart" {
-  tab = open_tab("/?top=8")
-  tab.press("s")
+  tab = open_sliced("top=8")
   expect shading_of(tab, :inner, 8.0) == (175, 675) and shading_of(tab, :outer, 8.0) == (75, 896)
 }
 
 test "a band with no width is still drawn" {
-  tab = open_tab("/?background=0&top=6&step=hundredth")
-  tab.press("s")
+  tab = open_sliced("background=0&top=6&step=hundredth")
   expect Band.all.map(band => hundredths(tab, "line.{band.name}", "y1", 3.0)) == [243, 243]
 }
 
@@ -78,17 +76,16 @@ fn expect_room_for_labels(tab: BrowserTab) {
 
 test "no label covers another or leaves the panel, wherever the count is" {
   set_time_limit(120s)
-  tab = open_tab(
+  tab = open_sliced(
     each(
-      "/",
-      "/?background=0&top=1",
-      "/?background=9&top=16&step=whole",
-      "/?background=13&confidence=cl99&top=17&step=whole",
-      "/?background=20&top=1",
+      "",
+      "background=0&top=1",
+      "background=9&top=16&step=whole",
+      "background=13&confidence=cl99&top=17&step=whole",
+      "background=20&top=1",
     )
   )
   tab.resize(each(320, 970), 768)
-  tab.press("s")
   for observed in [0, 1, 9, 11, 12, 18, 22, 23, 28, 30] {
     tab.type("Slide the observation", "{observed}")
     expect_room_for_labels(tab)
@@ -97,8 +94,7 @@ test "no label covers another or leaves the panel, wherever the count is" {
 
 test "the largest chart fits a phone" {
   set_time_limit(120s)
-  tab = open_tab("/?background=20&observed=0&confidence=cl99&top=50&step=hundredth")
-  tab.press("s")
+  tab = open_sliced("background=20&observed=0&confidence=cl99&top=50&step=hundredth")
   expect tab.count(css("#upper-ends .mark")) == 40
   for width in [320, 390] {
     tab.resize(width, 700)

@@ -1,5 +1,5 @@
 import test_tabs { BrowserTab, css, open_tab, wait }
-import ./reading { enter, in_forecast, in_result }
+import ./browsing { enter, in_forecast, in_result, open_sliced }
 
 with test_tabs
 
@@ -20,12 +20,6 @@ fn figures_of(tab: BrowserTab) -> List<Text> {
 fn result_of(tab: BrowserTab) -> List<Text> { tab.texts(css("#limits, #verdict")) }
 
 fn placing_of(tab: BrowserTab) -> Text? { tab.texts(css("#placing")).first() }
-
-fn sliced(query: Str) -> BrowserTab {
-  tab = open_tab("/?{query}")
-  tab.press("s")
-  tab
-}
 
 test "the figures wait for a finished belt, need no slice, and go when it's started over" {
   tab = open_tab("/")
@@ -54,7 +48,7 @@ test "the figures wait for a finished belt, need no slice, and go when it's star
 }
 
 test "the panel's buttons complete the figures, and then make them final" {
-  tab = sliced("")
+  tab = open_sliced()
   tab.click(in_forecast("Extend the grid"))
   expect figures_of(tab) == ["4.25", "1.75 to 6.75", "0.75 to 9.50", "4.28", "Provisional"]
   expect tab.value("In steps of") == "quarter"
@@ -78,7 +72,7 @@ test "both buttons keep the student's place, partway through a row of an unslice
 }
 
 test "each Extend the grid goes by its own counts" {
-  tab = sliced("top=2")
+  tab = open_sliced("top=2")
   tab.click(in_result("Extend the grid"))
   expect tab.value("Signals up to") == "7" and figures_of(tab).last() == "Incomplete, 90% CL"
   enter(tab, "Events observed", "30")
@@ -88,7 +82,7 @@ test "each Extend the grid goes by its own counts" {
 }
 
 test "the figures follow the confidence level, and neither the count nor the open row" {
-  tab = sliced("top=20&step=hundredth")
+  tab = open_sliced("top=20&step=hundredth")
   for observed in [0, 7, 30] {
     tab.type("Slide the observation", "{observed}")
     tab.click("Previous row")
@@ -101,12 +95,12 @@ test "the figures follow the confidence level, and neither the count nor the ope
 }
 
 test "with no background, every figure is the limit for no events" {
-  expect figures_of(sliced("background=0&top=6&step=hundredth"))
+  expect figures_of(open_sliced("background=0&top=6&step=hundredth"))
     == ["2.43", "2.43 to 2.43", "2.43 to 2.43", "2.43", "Expected, 90% CL"]
 }
 
 test "the student's count is placed among the bands' counts, ends included" {
-  tab = sliced("top=20&step=hundredth")
+  tab = open_sliced("top=20&step=hundredth")
   for (observed, sentence) in [
     (0, "Your count is below the 68% band. {luck}"),
     (1, "{inside}"),
@@ -122,14 +116,14 @@ test "the student's count is placed among the bands' counts, ends included" {
 }
 
 test "with no background, a single event is above both bands" {
-  tab = sliced("background=0&observed=0&top=6&step=hundredth")
+  tab = open_sliced("background=0&observed=0&top=6&step=hundredth")
   expect placing_of(tab) == inside
   tab.type("Slide the observation", "1")
   expect placing_of(tab) == "Your count is above the 95% band."
 }
 
 test "a count is placed by itself, even where a short grid gives it a band's upper end" {
-  expect placing_of(sliced("top=1&observed=8")) == "Your count is above the 95% band."
+  expect placing_of(open_sliced("top=1&observed=8")) == "Your count is above the 95% band."
 }
 
 test "a short grid shows through in just the figures that it cuts off" {
@@ -141,7 +135,7 @@ test "a short grid shows through in just the figures that it cuts off" {
       ["at least 1.00", "at least 1.00", "at least 0.80", "at least 0.98"],
     ),
   )
-  tab = sliced(query)
+  tab = open_sliced(query)
   expect figures_of(tab).join("; ") == "{figures.join("; ")}; Incomplete, 90% CL"
   expect tab.is_visible(css("#forecast .badge.warning"))
   tab.click(in_forecast("Extend the grid"))
@@ -151,7 +145,7 @@ test "a short grid shows through in just the figures that it cuts off" {
 
 test "the largest background has its figures, on the tallest and finest grid" {
   set_time_limit(120s)
-  tab = sliced("background=20&observed=0&confidence=cl99&top=50&step=hundredth")
+  tab = open_sliced("background=20&observed=0&confidence=cl99&top=50&step=hundredth")
   expect figures_of(tab) == ["14.32", "9.30 to 19.33", "5.96 to 25.36", "14.43", "Expected, 99% CL"]
   expect tab.has_text(css("#forecast"), "through a count of 39.")
   expect result_of(tab)[0] == "0.00 ≤ μ ≤ 2.80" and tab.is_visible(css("#warning"))

@@ -1,13 +1,7 @@
-import test_tabs { BrowserTab, css, open_tab, wait }
-import ./reading { in_result }
+import test_tabs { css, open_tab, wait }
+import ./browsing { in_result, lesson_card, open_lesson }
 
 with test_tabs
-
-fn open_lesson(title: Str) -> BrowserTab {
-  tab = open_tab("/")
-  tab.click(css(".lessons strong", text: title))
-  tab
-}
 
 test "each lesson shows what its card says" {
   (title, row, limits) = each(
@@ -75,7 +69,7 @@ test "the lucky limit brings the expected limit into view, clear of the steps" {
   (width, height) = each((320, 640), (1366, 768))
   tab.resize(width, height)
   if each(true, false) { tab.press("s") }
-  tab.click(css(".lessons strong", text: "A lucky limit"))
+  tab.click(lesson_card("A lucky limit"))
   wait(1s)
   (steps, panel) = (tab.bounding_box(css(".controls")), tab.bounding_box(css("#forecast")))
   expect steps.y + steps.height <= panel.y <= 100.0
@@ -86,7 +80,7 @@ test "the lucky limit brings the expected limit into view, clear of the steps" {
 test "a lesson takes the exposure away, even one that's still being typed" {
   tab = open_tab("/?exposure=2.5")
   if each(true, false) { tab.type("Exposure", "7") }
-  tab.click(css(".lessons strong", text: "The grid runs out"))
+  tab.click(lesson_card("The grid runs out"))
   wait(1s)
   expect tab.value("Exposure") == "" and not tab.address().contains("exposure")
 }

@@ -1,23 +1,23 @@
 import test_tabs { css, open_tab }
+import ./browsing { open_sliced }
 import ./reading { crowded_limits, least_count_gap, overprinted, struck_ranks }
 
 with test_tabs
 
 test "the belt's labels are clear of one another, the slice and its line, wherever it's sliced" {
   set_time_limit(120s)
-  tab = open_tab(
+  tab = open_sliced(
     each(
-      "/",
-      "/?background=0&confidence=cl68&top=50",
-      "/?background=0&top=1",
-      "/?background=0&confidence=cl68&top=1&step=whole",
-      "/?background=0.75&confidence=cl68&top=2&step=twentieth",
-      "/?background=0&confidence=cl68&top=3",
-      "/?background=10&confidence=cl99&top=1",
+      "",
+      "background=0&confidence=cl68&top=50",
+      "background=0&top=1",
+      "background=0&confidence=cl68&top=1&step=whole",
+      "background=0.75&confidence=cl68&top=2&step=twentieth",
+      "background=0&confidence=cl68&top=3",
+      "background=10&confidence=cl99&top=1",
     )
   )
   tab.resize(each(320, 1366), 768)
-  tab.press("s")
   for observed in 0..=30 {
     tab.type("Slide the observation", "{observed}")
     expect overprinted(tab, "#belt text") == []

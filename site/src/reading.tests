@@ -1,5 +1,5 @@
-// Helpers for the page tests, mostly for reading the charts back in their own units.
-import test_tabs { BoundingBox, BrowserTab, css, open_blank_tab }
+// Helpers that read the charts back in their own units, and find labels that are in the way.
+import test_tabs { BoundingBox, BrowserTab, css }
 
 // An attribute such as x="12.5%", for an axis that's `span` units long.
 pub fn measure(tab: BrowserTab, selector: Str, name: Str, span: F64) -> F64 {
@@ -78,23 +78,6 @@ pub fn encloses(outer: BoundingBox, inner: BoundingBox) -> Bool {
 }
 
 pub fn whole(number: F64) -> Int { number.round().to_int_clamped() }
-
-// The result and the expected limit have buttons of the same names.
-pub fn in_result(label: Str) -> Text { css("#result button", text: label) }
-pub fn in_forecast(label: Str) -> Text { css("#forecast button", text: label) }
-
-pub fn enter(tab: BrowserTab, field: Str, text: Str) {
-  tab.type(field, text)
-  tab.press("enter")
-}
-
-pub fn open_touch_tab(address: Str, width: Int) -> BrowserTab {
-  tab = open_blank_tab()
-  tab.add_touch_screen()
-  tab.resize(width, 800)
-  tab.visit(address)
-  tab
-}
 
 // The least space between two neighboring counts under a chart, in pixels.
 pub fn least_count_gap(tab: BrowserTab, chart: Str) -> F64 {

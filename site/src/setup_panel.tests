@@ -1,8 +1,8 @@
 import test_tabs { css, open_tab }
 import ./belt { Belt }
+import ./browsing { enter, open_sliced, open_touch_tab }
 import ./conclusion
 import ./interval
-import ./reading { enter, open_touch_tab }
 
 with test_tabs
 
@@ -78,8 +78,7 @@ test "the longest exposure can be read in its field, on a phone too" {
 
 // test/held_keys.mjs checks that the page keeps up.
 test "while a key is held on the slider, each result belongs to the background that's shown" {
-  tab = open_tab("/?background=0&top=10")
-  tab.press("s")
+  tab = open_sliced("background=0&top=10")
   tab.focus("Slide the background")
   tab.key_down("right")
   for tenths in 2..=60 {
@@ -95,8 +94,7 @@ test "while a key is held on the slider, each result belongs to the background t
 
 test "a key that's held past the slider's end leaves it there, and one press takes it back" {
   set_time_limit(120s)
-  tab = open_tab("/?background=19.8&top=50&step=hundredth")
-  tab.press("s")
+  tab = open_sliced("background=19.8&top=50&step=hundredth")
   tab.focus("Slide the background")
   tab.key_down("right")
   for _ in 0..3 { tab.key_repeat("right") }

@@ -1,4 +1,5 @@
 import test_tabs { css, open_tab }
+import ./browsing { open_lesson, open_sliced }
 import ./reading { measure }
 
 with test_tabs
@@ -29,8 +30,7 @@ test "the tally and the lines agree with the counts that were drawn" {
 test "each simulated interval that's incomplete is marked" {
   // In the first, zero's interval ends in a gap, and the highest counts miss the belt altogether.
   (query, first_marked) = each(("background=2.5&top=1&step=twentieth", 0), ("top=6", 5))
-  tab = open_tab("/?{query}")
-  tab.press("s")
+  tab = open_sliced(query)
   while tab.count(css("[data-count='{first_marked}']")) == 0 { tab.click("Run again") }
   for count in 0..30 {
     drawn = ".experiment[data-count='{count}']"
@@ -40,8 +40,7 @@ test "each simulated interval that's incomplete is marked" {
 }
 
 test "in a gap, the long-run figure isn't all put down to the row's own counts" {
-  tab = open_tab("/")
-  tab.click(css(".lessons strong", text: "A gap in the slice"))
+  tab = open_lesson("A gap in the slice")
   expect tab.texts(css("#held")) == ["The row holds 90.45%"]
   expect tab.has_text(css("#tally"), "93.47% do. That’s at least what the true row holds, since")
 }

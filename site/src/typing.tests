@@ -1,7 +1,7 @@
 // A press that follows typing, with no Enter between. The pointer stays where it went down, as a
 // student's does, so these need the page's layout.
-import test_tabs { BrowserTab, css, open_tab, wait }
-import ./reading { enter, in_forecast, in_result, open_touch_tab }
+import test_tabs { BrowserTab, css, wait }
+import ./browsing { enter, in_forecast, in_result, lesson_card, open_sliced, open_touch_tab }
 
 with test_tabs
 
@@ -20,17 +20,16 @@ fn tap_in_place(tab: BrowserTab, target: Str) {
   tab.finger_up()
 }
 
-fn open_laptop_tab(address: Str) -> BrowserTab {
-  tab = open_tab(address)
+fn open_sliced_on_laptop(query: Str = "") -> BrowserTab {
+  tab = open_sliced(query)
   tab.resize(1366, 768)
   tab
 }
 
 test "one click takes a typed or emptied exposure, and refines" {
-  (address, typed, rates) =
-    each(("/", "2", "0 ≤ rate ≤ 2.80 events per tonne-year"), ("/?exposure=2", "", ""))
-  tab = open_laptop_tab(address)
-  tab.press("s")
+  (query, typed, rates) =
+    each(("", "2", "0 ≤ rate ≤ 2.80 events per tonne-year"), ("exposure=2", "", ""))
+  tab = open_sliced_on_laptop(query)
   tab.type("Exposure", typed)
   click_in_place(tab, in_result("Refine to 0.01"))
   expect tab.texts(css("#limits")) == ["0.00 ≤ μ ≤ 5.59"]
@@ -38,8 +37,7 @@ test "one click takes a typed or emptied exposure, and refines" {
 }
 
 test "one click takes a typed exposure, and extends the expected limit's grid" {
-  tab = open_laptop_tab("/")
-  tab.press("s")
+  tab = open_sliced_on_laptop()
   tab.type("Exposure", "2")
   click_in_place(tab, in_forecast("Extend the grid"))
   expect tab.texts(css("#forecast dl > :last-child :is(.figure, .rate)"))
@@ -47,8 +45,7 @@ test "one click takes a typed exposure, and extends the expected limit's grid" {
 }
 
 test "one click takes a count that brings up the warning, and refines" {
-  tab = open_laptop_tab("/?background=6")
-  tab.press("s")
+  tab = open_sliced_on_laptop("background=6")
   tab.type("Events observed", "0")
   click_in_place(tab, in_result("Refine to 0.01"))
   expect tab.texts(css("#limits")) == ["0.00 ≤ μ ≤ 0.70"] and tab.is_visible(css("#warning"))
@@ -77,14 +74,14 @@ test "a press after typing does what it would after Enter, for each field and ea
     ("Exposure", "2"),
     ("Signals up to", "9"),
   )
-  tab = open_laptop_tab("/")
+  tab = open_sliced_on_laptop()
   for button in [
     in_result("Refine to 0.01"),
     in_forecast("Extend the grid"),
     "95%",
     "Previous count",
     css("th:first-child button"),
-    css(".lessons strong", text: "A gap in the slice"),
+    lesson_card("A gap in the slice"),
   ] {
     var outcomes = List<List<Text>>()
     for has_enter in [true, false] {
@@ -102,7 +99,7 @@ test "a press after typing does what it would after Enter, for each field and ea
 test "a button does what it said, even if the entry takes it away or puts another in its place" {
   set_time_limit(120s)
   is_touch = each(false, true)
-  tab = if is_touch { open_touch_tab("/", 390) } else { open_laptop_tab("/") }
+  tab = if is_touch { open_touch_tab("/", 390) } else { open_sliced_on_laptop() }
   for (query, field, typed, button, limits, rows) in [
     ("", "Events observed", "10", in_result("Refine to 0.01"), "2.64 to at least 12.00", 1201),
     ("top=4", "Signals up to", "20", in_result("Extend the grid"), "0.00 to 5.50 on this grid", 85),
