@@ -48,7 +48,7 @@ test "the parts of an address that make no sense are ignored" {
   expect tab.texts(css("#limits, #stacked")) == ["49 of 49 rows", "0.25 to 8.25 on this grid"]
 }
 
-test "the smallest belt opens partly built too" {
+test "even the smallest belt opens partly built" {
   tab = open_tab("/?background=0&confidence=cl68&top=1&step=whole")
   expect tab.is_visible("Finish and slice")
 }

@@ -47,7 +47,7 @@ test "an interval at the grid's edge is incomplete until the grid is extended" {
   expect tab.value("Signals up to") == "15"
 }
 
-test "a count that misses the belt is incomplete too" {
+test "a count that misses the belt is incomplete until the grid is extended" {
   tab = open_tab("/")
   enter(tab, "Events observed", "10")
   enter(tab, "Signals up to", "2")
@@ -275,7 +275,7 @@ test "in a short window, the interval, its rate and the whole warning are clear 
 }
 
 // These are final, provisional and incomplete, with long and short explanations and figures.
-test "so are those of any result with a warning, in a laptop's windows from the shortest up" {
+test "any result with a warning is clear of the steps, in a laptop's windows from the shortest up" {
   set_time_limit(120s)
   query = each(
     "background=20&observed=0&step=hundredth&top=3&exposure=1000",

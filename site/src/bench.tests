@@ -3,12 +3,11 @@ import test_tabs { BrowserTab, css, wait }
 import ./browsing { enter, open_sliced }
 import ./conclusion
 import ./forecast_wording
+import ./generated { LowTop, Tenths }
 import ./setup { Step }
 
 with test_tabs
 
-type Tenths = Int where 0 <= it <= 200
-type LowTop = Int where 1 <= it <= 16
 type CoarseStep = Int where 0 <= it <= 2
 type KeyIndex = Int where 0 <= it <= 3
 

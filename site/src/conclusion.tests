@@ -1,9 +1,7 @@
 import ./forecast { Forecast }
 import ./forecast_wording
+import ./generated { LowTop, Tenths }
 import ./setup { Confidence, Grid, Step }
-
-type Tenths = Int where 0 <= it <= 200
-type LowTop = Int where 1 <= it <= 12
 
 // Each thing that an explanation can say is said just when the rows bear it out.
 fn check_explanations(background: setup.Background, confidence: Confidence, grid: Grid) {
@@ -29,7 +27,7 @@ test "an explanation says what the rows do" (tenths: Tenths, confidence: Confide
   check_explanations(F64(tenths) / 10.0, confidence, Grid { top, step: each(Step.whole, :half) })
 }
 
-test "so does that of a grid that ends in a gap" {
+test "an explanation says what the rows do, on a grid that ends in a gap" {
   check_explanations(2.5, :cl90, Grid { top: 1, step: :twentieth })
 }
 

@@ -1,6 +1,5 @@
+import ./generated { Thousandths }
 import ./setup { Confidence, Grid, Step, Top }
-
-type Thousandths = Int where 0 <= it <= 20_000
 
 fn counts_of(bounds: Bounds) -> (Int, Int) { (bounds.low.count, bounds.high.count) }
 
@@ -53,7 +52,7 @@ test "background alone gives an upper end within each band as often as its name 
   check_bands(F64(background) / 1000.0, confidence, Grid { top, step: each(Step.whole, :quarter) })
 }
 
-test "so it does on the most extreme backgrounds, and on grids that end in a gap" {
+test "each band holds what its name says, on extreme backgrounds and on grids that end in a gap" {
   grid = Grid { top: each(1, 2), step: Step.all[each(0..6)] }
   check_bands(each(0.0, 5e-324, 2.5, 20.0), Confidence.all[each(0..4)], grid)
 }
@@ -79,7 +78,7 @@ test "extending the grid lowers no figure, and changes no complete one" (
   })
 }
 
-test "nor does extending it one event at a time, from a gap until it's complete" {
+test "extending a grid from a gap, an event at a time, lowers no figure and changes no complete one" {
   short = Grid { top: each(1..17), step: :twentieth }
   check_extension(2.5, :cl90, short, Grid { ..short, top: short.top + 1 })
 }
@@ -98,7 +97,7 @@ test "one extension completes every figure" (
   check_room(F64(background) / 1000.0, confidence, Grid { top, step: each(Step.whole, :quarter) })
 }
 
-test "so it does from the shortest grid, on the most extreme backgrounds and at each step" {
+test "one extension of the shortest grid completes every figure, on extreme backgrounds" {
   check_room(each(0.0, 20.0), each(Confidence.cl68, :cl99), Grid {
     top: 1,
     step: Step.all[each(0..6)],

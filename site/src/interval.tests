@@ -25,7 +25,7 @@ test "an interval spans a gap" {
   expect slice(belt, 0) == Interval { first: 0, last: 23, touches_edge: false }
 }
 
-test "a grid that ends in that gap isn't trusted" {
+test "a grid that ends in a gap isn't trusted" {
   belt = Belt(2.5, :cl90, Grid { top: 1, step: :twentieth })
   expect slice(belt, 0) == Interval { first: 0, last: 16, touches_edge: false }
   expect judge(belt, 0) == :resumes

@@ -5,6 +5,7 @@ import ./belt { Belt }
 import ./conclusion
 import ./forecast { Forecast }
 import ./forecast_wording
+import ./generated { Thousandths }
 import ./interval
 import ./rate
 import ./reading
@@ -15,7 +16,6 @@ const counts = 200
 const highest_signal = 60
 const compared_exposure: Exposure = 0.7
 
-type Thousandths = Int where 0 <= it <= 20_000
 type Hundredths = Int where 1 <= it <= 5000
 
 fn chances(mean: F64) -> List<F64> {
@@ -221,16 +221,16 @@ test "every row, interval and expected limit agrees with the plain model" (
   compare(F64(background) / 1000.0, confidence, Grid { top, step: :half })
 }
 
-test "so do those of the most extreme backgrounds, on the shortest and tallest grids" {
+test "extreme backgrounds agree with the plain model, on the shortest and tallest grids" {
   background = each(0.0, 5e-324, 1e-9, 19.999, 20.0)
   compare(background, Confidence.all[each(0..4)], Grid { top: each(1, 50), step: :whole })
 }
 
-test "so do those of a grid that ends in a gap, at each step" {
+test "a grid that ends in a gap agrees with the plain model, at each step" {
   compare(2.5, :cl90, Grid { top: 1, step: Step.all[each(0..6)] })
 }
 
-test "so do those of a grid that's fine and tall enough for a final expected limit" {
+test "a grid with a final expected limit agrees with the plain model" {
   compare(1.3, :cl95, Grid { top: 15, step: :hundredth })
 }
 
@@ -238,7 +238,7 @@ test "every warning and its figure agree with the plain model" (background: Thou
   compare_warnings(F64(background) / 1000.0)
 }
 
-test "so do those of the most extreme backgrounds" {
+test "the warnings on extreme backgrounds agree with the plain model" {
   compare_warnings(each(0.0, 5e-324, 1e-9, 19.999, 20.0))
 }
 
@@ -265,7 +265,7 @@ test "a rate agrees with long division" (hundredths: Hundredths, exposure: Expos
   compare_rate(hundredths, exposure)
 }
 
-test "so does that of every signal, for exposures of each size" {
+test "every signal's rate agrees with long division, for exposures of each size" {
   exposure: Exposure = each(0.001, 0.007, 0.02, 0.3, 2, 16, 999.999, 1000)
   for hundredths in 1..=5000 { compare_rate(hundredths, exposure) }
 }

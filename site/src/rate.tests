@@ -20,7 +20,7 @@ test "a rate has three figures in plain decimals, and an exact one isn't moved" 
   expect written(0, 0.001, rounding) == "0"
 }
 
-test "any other is rounded the way that's asked for, whichever is nearer" {
+test "a rate that isn't exact is rounded the way that's asked for, whichever is nearer" {
   expect down_and_up(5.59, 1.5) == ("3.72", "3.73")
   expect down_and_up(4.40, 1.5) == ("2.93", "2.94")
   expect down_and_up(2.01, 2) == ("1.00", "1.01")
@@ -70,7 +70,7 @@ test "an interval's rate is rounded outward, and the sensitivity's down" with te
   expect shown(tab) == ["0.00 ≤ μ ≤ 5.59", "0 ≤ rate ≤ 1.34 {unit}", "4.40", "1.04 {unit}"]
 }
 
-test "a provisional rate is rounded outward too, and an incomplete one down" with test_tabs {
+test "a provisional rate is rounded outward, and an incomplete one down" with test_tabs {
   tab = open_sliced("exposure=4.5")
   expect shown(tab)[..2] == ["0.00 to 5.50 on this grid", "0 to 1.23 {unit} on this grid"]
   enter(tab, "Events observed", "10")
