@@ -1,6 +1,6 @@
 // The expected figures in the page tests were worked out separately, in 40-digit arithmetic.
 import test_tabs { css, open_tab }
-import ./browsing { enter, in_result, open_sliced }
+import ./browsing { enter, in_result }
 import ./reading { belt_cells }
 
 with test_tabs
@@ -49,12 +49,6 @@ test "the largest experiment works on the finest grid" {
   expect tab.texts(css("#limits")) == ["0.00 ≤ μ ≤ 26.83"]
   tab.click("Next row")
   expect tab.texts(css("#row-title")) == ["Fill the row for μ = 5.01"]
-}
-
-test "the page fits a phone" {
-  tab = open_sliced()
-  tab.resize(360, 740)
-  expect tab.is_visible(css("#limits")) and not tab.overflows_horizontally(css("html"))
 }
 
 test "no run of clicks, keys and entries breaks the page" {

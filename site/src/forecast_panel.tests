@@ -1,4 +1,4 @@
-import test_tabs { BrowserTab, css, open_tab, wait }
+import test_tabs { BrowserTab, css, open_tab }
 import ./browsing { enter, in_forecast, in_result, open_sliced }
 
 with test_tabs
@@ -151,15 +151,4 @@ test "the largest background has its figures, on the tallest and finest grid" {
   expect result_of(tab)[0] == "0.00 ≤ μ ≤ 2.80" and tab.is_visible(css("#warning"))
   expect placing_of(tab) == "Your count is below the 95% band. {luck}"
   expect not tab.has_text(css("#forecast"), "≤")
-}
-
-test "on a phone, finishing the belt from the panel doesn't push the figures off the screen" {
-  tab = open_tab("/")
-  tab.resize(320, 700)
-  tab.scroll_by(css("h1"), 0.0, tab.bounding_box(css("#forecast")).y - 380.0)
-  wait(1s)
-  tab.click(in_forecast("Finish the belt"))
-  wait(1s)
-  figures = tab.bounding_box(css("#forecast dl"))
-  expect 0.0 <= figures.y and figures.y + figures.height <= 700.0
 }

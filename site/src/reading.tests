@@ -1,4 +1,5 @@
-// Helpers that read the charts back in their own units, and find labels that are in the way.
+// Helpers that read the page back: the result's words, the charts in their own units, and any labels
+// that are in the way.
 import test_tabs { BoundingBox, BrowserTab, css }
 
 // An attribute such as x="12.5%", for an axis that's `span` units long.
@@ -85,4 +86,15 @@ pub fn least_count_gap(tab: BrowserTab, chart: Str) -> F64 {
   expect ticks.size >= 3
   gaps = List.filled_by(ticks.size - 1, at => ticks[at + 1].x - ticks[at].x - ticks[at].width)
   gaps.min() else panic("there are no gaps")
+}
+
+// The warning, as it's written for this chance.
+pub fn warning_of(chance: Str) -> Text {
+  "Background alone gives a count this low only {chance} of the time. "
+    + "Check the background before you trust this interval."
+}
+
+// The interval, its badge and any warning.
+pub fn conclusion_of(tab: BrowserTab) -> List<Text> {
+  tab.texts(css("#limits, #verdict, #warning"))
 }
