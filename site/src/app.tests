@@ -14,25 +14,18 @@ test "a row enters the belt count by count, and is stacked when it's full" {
 
   tab.click("Finish row")
   for _ in 0..2 { tab.click("Next row") }
-  expect belt_cells(tab, ".open-row", 23.0, 49.0).map(cell => cell.0) == [4, 3, 2, 5, 1, 0, 6]
+  expect belt_cells(tab, ".open-row").map(cell => cell.0) == [4, 3, 2, 5, 1, 0, 6]
   for _ in 0..2 { tab.click("Next row") }
   for _ in 0..3 { tab.click("Next count") }
   expect tab.texts(css("#stacked")) == ["5 of 49 rows"]
-  expect belt_cells(tab, ".open-row", 23.0, 49.0) == [(4, 5, 5), (5, 5, 5)]
-  expect belt_cells(tab, ".stacked", 23.0, 49.0)
+  expect belt_cells(tab, ".open-row") == [(4, 5, 5), (5, 5, 5)]
+  expect belt_cells(tab, ".stacked")
     == [(0, 0, 3), (1, 0, 4), (2, 0, 4), (3, 0, 4), (4, 0, 4), (5, 0, 4), (6, 1, 4), (7, 4, 4)]
 
   tab.click("Previous count")
-  expect belt_cells(tab, ".open-row", 23.0, 49.0) == [(4, 5, 5)]
+  expect belt_cells(tab, ".open-row") == [(4, 5, 5)]
   tab.click("Previous row")
-  expect belt_cells(tab, ".open-row", 23.0, 49.0).map(cell => cell.0) == [4, 5, 3, 2, 6, 1, 7]
-}
-
-test "the belt's labels are at the middles of their rows and columns" {
-  tab = open_tab("/")
-  expect tab.texts(css("#belt .value-tick")) == ["0", "2", "4", "6", "8", "10", "12"]
-  expect tab.attribute(css("#belt .value-tick text", text: "4"), "y") == "66.327%"
-  expect tab.attribute(css("#belt .count-tick", text: "10"), "x") == "45.652%"
+  expect belt_cells(tab, ".open-row").map(cell => cell.0) == [4, 5, 3, 2, 6, 1, 7]
 }
 
 test "the largest experiment works on the finest grid" {

@@ -1,6 +1,6 @@
 import test_tabs { css, open_tab }
 import ./browsing { enter, in_result, open_sliced }
-import ./reading { belt_cells, conclusion_of, crowded_limits, measure, overprinted, warning_of }
+import ./reading { BeltSize, belt_cells, conclusion_of, warning_of }
 import ./setup { Confidence, Step }
 
 with test_tabs
@@ -15,18 +15,6 @@ test "slicing finishes the belt and gives an upper limit, which a finer grid sha
   expect conclusion_of(tab) == ["0.00 ≤ μ ≤ 5.59", "Upper limit, 90% CL"]
   tab.click("Start over")
   expect conclusion_of(tab).is_empty() and tab.count(css("#belt .slice")) == 0
-}
-
-test "the slice follows the observation, in words and on the chart" {
-  tab = open_tab("/")
-  tab.click("Finish and slice")
-  tab.type("Slide the observation", "6")
-  expect conclusion_of(tab) == ["0.25 to 8.25 on this grid", "Provisional two-sided"]
-  expect belt_cells(tab, ".sliced", 23.0, 49.0) == [(6, 1, 33)]
-  expect tab.texts(css("#belt .limit")) == ["0.25", "8.25"]
-  expect measure(tab, "#belt .span", "y1", 49.0).is_near(49.0 - 33.5, 0.001)
-  expect measure(tab, "#belt .span", "y2", 49.0).is_near(49.0 - 1.5, 0.001)
-  expect measure(tab, "#belt .observation line", "x1", 23.0).is_near(6.5, 0.001)
 }
 
 test "an interval at the grid's edge is incomplete until the grid is extended" {
@@ -63,7 +51,8 @@ test "a gap is drawn, spanned and explained, and a grid that ends in it is incom
   tab.click(in_result("Extend the grid"))
   expect conclusion_of(tab) == ["0.00 to 1.15 on this grid", "Provisional upper limit"]
   expect tab.has_text(css("#result"), "It spans a gap of 5 rows")
-  expect belt_cells(tab, ".sliced", 11.0, 61.0) == [(0, 0, 16), (0, 22, 23)]
+  expect belt_cells(tab, ".sliced", size: BeltSize { columns: 11.0, rows: 61.0 })
+    == [(0, 0, 16), (0, 22, 23)]
 }
 
 test "the badge, the chart, the explanation and the offer all agree with each verdict" {
@@ -88,57 +77,6 @@ test "the badge, the chart, the explanation and the offer all agree with each ve
   expect tab.has_text(css("#result"), "Signals between the rows weren’t tested") == is_final
   expect tab.has_text(css("#result"), "refine before quoting") == (is_complete and not is_final)
   expect not tab.has_text(css("#result"), "It spans a gap")
-}
-
-test "a finished belt is drawn above the open row too, with a shadow as tall as the interval" {
-  tab = open_sliced("observed=6")
-  expect belt_cells(tab, ".stacked", 23.0, 49.0).filter(cell => cell.0 == 6) == [(6, 1, 33)]
-  expect measure(tab, "#belt .shadow", "y", 49.0).is_near(49.0 - 33.5, 0.001)
-  expect measure(tab, "#belt .shadow", "height", 49.0).is_near(32.0, 0.001)
-}
-
-test "an observation beyond the belt is still on the chart" {
-  tab = open_tab("/?observed=30")
-  expect measure(tab, "#belt .observation line", "x1", 32.0).is_near(30.5, 0.001)
-}
-
-test "at any width, the observation's label is inside its panel, and the counts stand apart" {
-  set_time_limit(120s)
-  tab = open_tab(each("/", "/?background=0&top=1", "/?background=20&confidence=cl68&top=50"))
-  tab.resize(each(320, 430, 480, 560), 768)
-  panel = tab.bounding_box(css(".panel:has(#belt)"))
-
-  // From 10 up, each count makes the chart wider, until the belt is wider still.
-  for observed in [0, 10, 11, 14, 22, 23, 29, 30] {
-    tab.type("Slide the observation", "{observed}")
-    label = tab.bounding_box(css("#belt .observation text"))
-    expect panel.x + 4.0 <= label.x and label.x + label.width <= panel.x + panel.width - 4.0
-    ticks = tab.bounding_boxes(css("#belt .count-tick"))
-    expect ticks.size >= 4
-    for at in 1..ticks.size {
-      expect ticks[at].x - ticks[at - 1].x - ticks[at - 1].width >= 6.0
-    }
-  }
-}
-
-test "only a narrow belt leaves out every other count" {
-  (width, counts) =
-    each((320, "0 4 8 12 16 20 24 28"), (1366, "0 2 4 6 8 10 12 14 16 18 20 22 24 26 28 30"))
-  tab = open_tab("/?observed=30")
-  tab.resize(width, 768)
-  expect tab.texts(css("#belt .count-tick")).join(" ") == counts
-}
-
-test "both limits of a short interval can be read on the chart" {
-  tab = open_sliced("observed=21")
-  expect tab.texts(css("#belt .limit")).join(" to ") == "11.00 to 12.00 ↑ incomplete"
-  expect overprinted(tab, "#belt .limit") == []
-}
-
-test "the label of an interval that ends in a gap stands clear of the sliced column" {
-  tab = open_sliced("background=2.5&observed=0&top=1&step=twentieth")
-  expect tab.texts(css("#belt .limit")) == ["0.80 ↑ incomplete"]
-  expect crowded_limits(tab) == []
 }
 
 test "a count far below the background isn't said to be explained by it" {

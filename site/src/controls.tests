@@ -1,5 +1,6 @@
 import test_tabs { BrowserTab, css, open_tab, wait }
 import ./browsing { enter }
+import ./reading { opening_belt }
 
 with test_tabs
 
@@ -66,7 +67,7 @@ test "the grid can shrink under the playback" {
 
 test "dragging on the belt opens rows until the button is let go, even outside it" {
   tab = open_tab("/")
-  row_height = tab.bounding_box(css("#belt")).height / 49.0
+  row_height = tab.bounding_box(css("#belt")).height / opening_belt.rows
   tab.point_at(css("#belt"), 50.0, 46.5 * row_height)
   tab.pointer_down()
   tab.pointer_up()
@@ -111,7 +112,7 @@ test "a button is disabled only when its step would do nothing" {
 test "picking a row on the belt stops the playback" {
   tab = open_tab("/")
   tab.press("p")
-  tab.point_at(css("#belt"), 50.0, 46.5 * tab.bounding_box(css("#belt")).height / 49.0)
+  tab.point_at(css("#belt"), 50.0, 46.5 * tab.bounding_box(css("#belt")).height / opening_belt.rows)
   tab.pointer_down()
   tab.pointer_up()
   wait(2s)

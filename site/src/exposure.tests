@@ -2,7 +2,7 @@
 import test_tabs { BrowserTab, css, open_tab, wait }
 import ./browsing { enter, in_forecast, in_result, lesson_card, open_lesson, open_sliced }
 import ./rate { unit }
-import ./reading { belt_cells }
+import ./reading { BeltSize, belt_cells, opening_belt }
 
 with test_tabs
 
@@ -118,8 +118,9 @@ test "the sensitivity's rate waits for a finished belt, and the result's for a s
 test "an exposure changes nothing that's in events" {
   tab = open_sliced("background=10&observed=2")
   parts = css("svg text, td, #held, #stacked, #result > :not(#rates), #forecast dd:not(.rate)")
-  in_events = (tab.texts(parts), belt_cells(tab, ".stacked", 32.0, 49.0))
+  size = BeltSize { ..opening_belt, columns: 32.0 }
+  in_events = (tab.texts(parts), belt_cells(tab, ".stacked", size: size))
   enter(tab, "Exposure", "0.25")
   expect tab.count(css("#rates, .rate")) == 2
-  expect (tab.texts(parts), belt_cells(tab, ".stacked", 32.0, 49.0)) == in_events
+  expect (tab.texts(parts), belt_cells(tab, ".stacked", size: size)) == in_events
 }

@@ -13,8 +13,15 @@ pub fn figure(text: Str) -> F64 {
   text.replace("%", "").to_float() else panic("the text isn't a number")
 }
 
+// How many counts the belt's chart has across, and how many rows it has upward.
+pub data BeltSize { columns: F64, rows: F64 }
+
+// As the page opens, the counts go from 0 to 22, and the signals from 0 to 12 in quarters.
+pub const opening_belt = BeltSize { columns: 23.0, rows: 49.0 }
+
 // Each rectangle in a group of the belt, as its count, its first row and its last row.
-pub fn belt_cells(tab: BrowserTab, group: Str, columns: F64, rows: F64) -> List<(Int, Int, Int)> {
+pub fn belt_cells(tab: BrowserTab, group: Str, size: BeltSize = opening_belt) -> List<(Int, Int, Int)> {
+  BeltSize { columns, rows } = size
   List.filled_by(tab.count(css("#belt {group} > *")), at => {
     child = "#belt {group} > :nth-child({at + 1})"
     rect = "rect:is({child}), {child} rect"

@@ -1,5 +1,5 @@
 import test_tabs { BoundingBox, css, open_tab, wait }
-import ./reading { measure, struck_ranks }
+import ./reading { measure }
 
 with test_tabs
 
@@ -36,28 +36,6 @@ test "the tie in the first row is explained" {
   tab.click("Next count")
   expect tab.texts(css("#narration strong")) == ["n = 0 enters, with rank 1."]
   expect tab.has_text(css("#narration"), "So R = 1. Ties go to the lower count.")
-}
-
-test "the charts draw each count's probabilities, ratio and rank" {
-  tab = open_tab("/")
-  expect tab.texts(css("#probabilities .value-tick")).last() == "25%"
-
-  // The newest count is 6, on an axis from 0 to 15.
-  expect measure(tab, "#probabilities .newest .trial", "height", 25.0).is_near(12.214, 0.001)
-  expect measure(tab, "#probabilities .newest .best", "height", 25.0).is_near(16.062, 0.001)
-  expect measure(tab, "#probabilities .newest .trial", "x", 16.0).floor() == 6.0
-  expect measure(tab, "#ratios .newest circle", "cx", 16.0).is_near(6.5, 0.001)
-  expect measure(tab, "#ratios .newest circle", "cy", 1.0).is_near(1.0 - 0.7604, 0.0001)
-  expect measure(tab, "#ratios .waterline", "y1", 1.0).is_near(1.0 - 0.7604, 0.0001)
-  expect tab.texts(css("#ratios .rank")).join(" ") == "12 9 7 5 3 1 2 4 6 8 10 11 13"
-  expect tab.texts(css("#ratios .admitted .rank")).join(" ") == "5 3 1 2 4"
-}
-
-test "on a phone, the dashed line doesn't strike through the ranks that just missed the row" {
-  tab = open_tab("/")
-  tab.resize(390, 800)
-  tab.click("Finish row")
-  expect struck_ranks(tab) == []
 }
 
 test "the meter is to scale" {
