@@ -1,5 +1,5 @@
 import test_tabs { BrowserTab, css, open_tab, wait }
-import ./browsing { enter }
+import ./browsing { enter, open_sliced }
 
 with test_tabs
 
@@ -40,6 +40,14 @@ test "an address with an unusable exposure has none, says so, and is put right" 
   expect tab.value("Exposure") == ""
   expect tab.screen().contains("The address’s “exposure” can’t be used")
   expect tab.address() == "/?background=3&observed=6&confidence=cl90&top=12&step=quarter"
+}
+
+test "an address can have decimal commas" {
+  tab = open_sliced("background=2,5&exposure=0,5")
+  expect not tab.screen().contains("can’t be used")
+  expect tab.value("Expected background") == "2.5" and tab.value("Exposure") == "0.5"
+  expect tab.texts(css("#limits, #rates"))
+    == ["0.00 to 6.00 on this grid", "0 to 12.0 events per tonne-year on this grid"]
 }
 
 test "the parts of an address that make no sense are ignored" {

@@ -1,8 +1,6 @@
 import test_tabs { BrowserTab, css, open_tab }
 import ./browsing { open_sliced }
-import ./reading {
-  belt_cells, conclusion_of, crowded_limits, least_count_gap, measure, opening_belt, overprinted,
-}
+import ./reading { belt_cells, conclusion_of, crowded_limits, least_count_gap, measure, opening_belt, overprinted }
 
 with test_tabs
 

@@ -79,6 +79,18 @@ test "the badge, the chart, the explanation and the offer all agree with each ve
   expect not tab.has_text(css("#result"), "It spans a gap")
 }
 
+test "one event, and a gap of one row, are written in the singular" {
+  tab = open_tab("/?observed=1")
+  expect tab.has_text(css("#result"), "You saw 1 event.")
+  tab.click("Finish and slice")
+  expect tab.has_text(
+    css("#result"),
+    "The row for no signal accepts 1 event, so the interval reaches zero.",
+  )
+  expect open_sliced("background=5.5&observed=0&step=twentieth")
+    .has_text(css("#result"), "It spans a gap of 1 row without this count.")
+}
+
 test "a count far below the background isn't said to be explained by it" {
   tab = open_sliced("background=20&observed=0")
   expect tab.has_text(css(".explanation"), "The row for no signal accepts 0 events")

@@ -65,6 +65,17 @@ test "the grid can shrink under the playback" {
   expect tab.texts(css("#limits")) == ["0.00 to at least 2.00"]
 }
 
+test "the playback goes on when an exposure is entered" {
+  tab = open_tab("/")
+  tab.click("Play")
+  wait(1s)
+  enter(tab, "Exposure", "2")
+  expect tab.is_visible("Pause")
+  wait(12s)
+  expect tab.texts(css("#limits, #rates"))
+    == ["0.00 to 5.50 on this grid", "0 to 2.75 events per tonne-year on this grid"]
+}
+
 test "dragging on the belt opens rows until the button is let go, even outside it" {
   tab = open_tab("/")
   row_height = tab.bounding_box(css("#belt")).height / opening_belt.rows

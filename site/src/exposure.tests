@@ -124,3 +124,23 @@ test "an exposure changes nothing that's in events" {
   expect tab.count(css("#rates, .rate")) == 2
   expect (tab.texts(parts), belt_cells(tab, ".stacked", size: size)) == in_events
 }
+
+test "a result goes from incomplete to final by its own buttons, while the expected limit doesn't" {
+  tab = open_sliced("background=0.5&observed=3&confidence=cl68&top=4&step=tenth&exposure=0.3")
+  result = css("#limits, #rates, #verdict")
+  expected = css("#forecast dl > :last-child .figure, #forecast .badge")
+  incomplete = "Incomplete, 68.27% CL"
+  expect tab.texts(result) == ["0.90 to at least 4.00", "3.00 to at least 13.3 {unit}", incomplete]
+  expect tab.texts(expected) == ["at least 1.49", incomplete]
+
+  tab.click(in_result("Extend the grid"))
+  expect tab.value("Signals up to") == "6"
+  expect tab.texts(result)
+    == ["0.90 to 4.80 on this grid", "3.00 to 16.0 {unit} on this grid", "Provisional two-sided"]
+  expect tab.texts(expected) == ["at least 1.50", incomplete]
+
+  tab.click(in_result("Refine to 0.01"))
+  expect tab.texts(result)
+    == ["0.81 ≤ μ ≤ 4.80", "2.70 ≤ rate ≤ 16.0 {unit}", "Two-sided, 68.27% CL"]
+  expect tab.texts(expected) == ["at least 1.52", incomplete]
+}

@@ -1,7 +1,17 @@
 import test_tabs { css, open_tab }
+import ./browsing { open_sliced }
 import ./reading { least_count_gap }
 
 with test_tabs
+
+test "each chart of chances is labeled in round percentages, up to its tallest bar" {
+  (background, row_labels, bars) =
+    each(("0.5", "0% 20% 40% 60% 80%", 6), ("0", "0% 20% 40% 60% 80% 100%", 1))
+  tab = open_sliced("background={background}")
+  expect tab.texts(css("#probabilities .value-tick")).join(" ") == row_labels
+  expect tab.texts(css("#chances .value-tick")) == ["0%", "50%", "100%"]
+  expect tab.count(css("#chances rect")) == bars
+}
 
 test "on a small phone, the counts under the row's charts stand as clear as the belt's" {
   tab = open_tab("/")

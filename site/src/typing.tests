@@ -51,6 +51,15 @@ test "one click takes a count that brings up the warning, and refines" {
   expect tab.texts(css("#limits")) == ["0.00 ≤ μ ≤ 0.70"] and tab.is_visible(css("#warning"))
 }
 
+test "one click refuses a background that makes no sense, and still refines" {
+  tab = open_sliced_on_laptop()
+  tab.type("Expected background", "lots")
+  click_in_place(tab, in_result("Refine to 0.01"))
+  expect tab.screen().contains("Enter a number from 0 to 20 for the background.")
+  expect tab.value("Expected background") == "3"
+  expect tab.texts(css("#limits")) == ["0.00 ≤ μ ≤ 5.59"]
+}
+
 test "one tap takes a typed exposure, and extends the grid" {
   tab = open_touch_tab("/?observed=10", 390)
   tab.press("s")
