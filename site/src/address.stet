@@ -1,4 +1,4 @@
-// Keeps the experiment in the page's address, so that it outlasts a reload and can be shared.
+// An experiment as it's written in the address, where it outlasts a reload and can be shared.
 import router
 import ./setup { Confidence, Experiment, Grid, Step }
 

@@ -8,8 +8,12 @@ import ./ranking_table { RankingTable }
 import ./row_panel { RowPanel }
 import ./setup_panel { SetupPanel }
 import ./trials_panel { TrialsPanel }
-import ./bench
+import ./pacing
 import ./typing
+
+// These two have only tasks, which start with the page.
+import ./address_bar
+import ./playback
 
 view Page() {
   var keys = shortcuts.Listener()
@@ -17,7 +21,7 @@ view Page() {
   <main
     on.mount={typing.hold_entries_until_click()}
     on.keydown={
-      if @keys.press(event, controls.commands) is some(move) { bench.make_by_key(move, event) }
+      if @keys.press(event, controls.commands) is some(move) { pacing.make_by_key(move, event) }
     }
   >
     <header class="masthead">

@@ -2,6 +2,7 @@
 import ./bench
 import ./conclusion
 import ./interval { Interval }
+import ./pacing
 import ./plot { Bands, CountTicks, ValueTick }
 
 // Beyond this many, rows are too thin to draw a line between.
@@ -38,8 +39,8 @@ pub view BeltChart() {
         aria-valuemin="0"
         aria-valuemax={bench.work.belt.grid.top}
         aria-valuenow="{bench.work.row().signal}"
-        on.keydown.up.prevent={bench.make_by_key(:next_row, event)}
-        on.keydown.down.prevent={bench.make_by_key(:previous_row, event)}
+        on.keydown.up.prevent={pacing.make_by_key(:next_row, event)}
+        on.keydown.down.prevent={pacing.make_by_key(:previous_row, event)}
         on.click={open_row_under(event)}
         on.pointerdown={@is_dragging = event.button == 0 and not event.touch}
         on.pointermove={if @is_dragging { open_row_under(event) }}

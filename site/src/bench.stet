@@ -1,7 +1,5 @@
-// The page's state: the experiment, and how far its belt has been built.
-import page { Window }
-import router
-import widgets/toasts
+// The page's state, and the changes that can be made to it: the experiment, and how far its belt has
+// been built. Nothing here waits. What does is in playback.stet, pacing.stet and address_bar.stet.
 import ./address
 import ./belt { Belt }
 import ./construction { Construction }
@@ -25,10 +23,10 @@ pub var exposure: Exposure? = address.read().experiment.exposure
 pub var is_playing = false
 
 // Where the background's slider has got to since the last frame, if it has moved.
-var slid_background: Background? = none
+pub var slid_background: Background? = none
 pub live slider_background: Background = @slid_background else @work.belt.background
 
-live experiment = Experiment {
+pub live experiment = Experiment {
   background: @work.belt.background,
   observed: @observed,
   confidence: @work.belt.confidence,
@@ -50,24 +48,6 @@ fn opening(experiment: Experiment) -> Construction {
   begun.next_count()
   for _ in 0..begun.row().size / 2 { begun.next_count() }
   begun
-}
-
-task warn_of_refused_parts {
-  for name in address.read().refused {
-    toasts.show(
-      "The address’s “{name}” can’t be used, so the page has its default.",
-      kind: :warning,
-    )
-  }
-}
-
-// It waits for a slider to settle, since browsers limit how often an address may change. It follows
-// the address too, since Back can bring back an earlier one.
-task keep_address {
-  restart on @experiment, router.url
-
-  await sleep(300ms)
-  address.write(@experiment)
 }
 
 pub fn can(move: Move) -> Bool {
@@ -95,73 +75,28 @@ pub fn make(move: Move) {
   }
 }
 
-// A held key can repeat faster than a large belt's rows can be drawn. So a repeat is dropped while
-// the last step is still unseen, and the steps stop when the key is let go.
-pub fn make_by_key(move: Move, key: KeyEvent) {
-  if key.repeat and wait_for_frame.running { return }
-  make(move)
-  wait_for_frame()
-}
-
-action wait_for_frame() {
-  skip if running
-
-  _ = await Window.next_frame()
-}
-
 pub fn show_row(at: Size) {
   @is_playing = false
   @work.show_row(at)
 }
 
-// Playback gathers speed. A few rows go count by count, and the rest take a few seconds in all.
-task play {
-  run while @is_playing
-
-  for pause in [550ms, 200ms, 70ms] {
-    while not @work.is_belt_finished() {
-      @work.next_count()
-      await sleep(pause)
-      if @work.is_row_finished() { break }
-    }
-  }
-
-  while not @work.is_belt_finished() {
-    last = @work.belt.grid.last_row()
-    @work.show_row(min(@work.at + last.ceil_div(60), last))
-    await sleep(90ms)
-  }
-
-  make(:slice)
-}
+// The playback's own steps, which leave it playing.
+pub fn play_count() { @work.next_count() }
+pub fn play_row(at: Size) { @work.show_row(at) }
 
 // Shows an experiment's sliced belt, with the row for `signal` open.
-pub fn show_finished(experiment: Experiment, signal: Signal) {
-  @observed = experiment.observed
-  @exposure = experiment.exposure
-  @slid_background = none
-  rebuild(experiment.background, experiment.confidence, experiment.grid)
-  show_row(experiment.grid.row_at_or_below(signal))
+pub fn show_finished(chosen: Experiment, signal: Signal) {
+  set_experiment(chosen)
+  show_row(chosen.grid.row_at_or_below(signal))
   make(:slice)
 }
 
 pub fn set_observed(count: Observed) { @observed = count }
 pub fn set_exposure(given: Exposure?) { @exposure = given }
-
-pub fn set_background(background: Background) {
-  @slid_background = none
-  rebuild(background, @work.belt.confidence, @work.belt.grid)
-}
-
 pub fn slide_background(background: Background) { @slid_background = background }
 
-// A slider can move faster than belts can be built, so each frame gets just the latest. That's
-// built before the frame is drawn, so the slider is never seen ahead of its result.
-task follow_slider {
-  run while @slid_background is not none
-
-  _ = await Window.next_frame()
-  if @slid_background is some(background) { set_background(background) }
+pub fn set_background(background: Background) {
+  set_experiment(Experiment { ..@experiment, background })
 }
 
 pub fn set_confidence(confidence: Confidence) {
@@ -173,6 +108,15 @@ pub fn set_grid(grid: Grid) { rebuild(@work.belt.background, @work.belt.confiden
 pub fn extend_grid() { set_grid(interval.grid_with_room(@work.belt, @observed)) }
 pub fn extend_grid_for_forecast() { set_grid(forecast.grid_with_room(@work.belt)) }
 pub fn refine_grid() { set_grid(Grid { ..@work.belt.grid, step: :hundredth }) }
+
+// This chooses a background, so it drops any slide that's waiting for a frame. Otherwise that older
+// slide would undo it. A change that leaves the background alone lets the slide go ahead.
+fn set_experiment(chosen: Experiment) {
+  @slid_background = none
+  @observed = chosen.observed
+  @exposure = chosen.exposure
+  rebuild(chosen.background, chosen.confidence, chosen.grid)
+}
 
 fn rebuild(background: Background, confidence: Confidence, grid: Grid) {
   @work = @work.carried_to(Belt(background, confidence, grid))
