@@ -101,7 +101,7 @@ spec fn spans(span: Interval, belt: Belt, count: Int) -> Bool {
 // These four go all the way from a belt's rows to the words that a student reads.
 pub proof fn an_incomplete_interval_says_so(belt: Belt, observed: Int, span: Interval) {
   require spans(span, belt, observed)
-  require span.last == belt.rows.size - 1 or interval.is_accepted_above(belt, observed)
+  require not interval.is_complete(belt, observed)
 
   spec lower = belt.rows[span.first].signal
   spec upper = belt.rows[span.last].signal
@@ -118,7 +118,7 @@ pub proof fn an_incomplete_interval_says_so(belt: Belt, observed: Int, span: Int
 
 pub proof fn a_provisional_interval_says_so(belt: Belt, observed: Int, span: Interval) {
   require spans(span, belt, observed)
-  require span.last < belt.rows.size - 1 and not interval.is_accepted_above(belt, observed)
+  require interval.is_complete(belt, observed)
   require belt.grid.step.size != 0.01
 
   spec lower = belt.rows[span.first].signal
@@ -136,7 +136,7 @@ pub proof fn a_provisional_interval_says_so(belt: Belt, observed: Int, span: Int
 
 pub proof fn a_final_interval_is_written_as_limits(belt: Belt, observed: Int, span: Interval) {
   require spans(span, belt, observed)
-  require span.last < belt.rows.size - 1 and not interval.is_accepted_above(belt, observed)
+  require interval.is_complete(belt, observed)
   require belt.grid.step.size == 0.01
 
   spec lower = belt.rows[span.first].signal
@@ -158,7 +158,7 @@ pub proof fn a_final_interval_is_written_as_limits(belt: Belt, observed: Int, sp
 }
 
 pub proof fn a_miss_gives_no_numbers(belt: Belt, observed: Int) {
-  require every row in belt.rows { not row.contains(observed) }
+  require not interval.is_on_grid(belt, observed)
 
   spec verdict = interval.judge(belt, observed)
   claim badge(verdict, belt.confidence) == "Incomplete, {belt.confidence.label} CL"
@@ -174,7 +174,7 @@ pub proof fn a_rate_is_that_of_its_interval(
 ) {
   require spans(span, belt, observed)
 
-  spec is_incomplete = span.last == belt.rows.size - 1 or interval.is_accepted_above(belt, observed)
+  spec is_incomplete = not interval.is_complete(belt, observed)
   spec lower = rate.written(belt.rows[span.first].signal, exposure, :down)
   spec upper =
     rate.written(belt.rows[span.last].signal, exposure, if is_incomplete { :down } else { :up })

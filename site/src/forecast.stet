@@ -66,10 +66,8 @@ spec fn chance_within(bounds: Bounds, background: Background) -> Int {
 
 // Whether `end` is the highest signal whose row has the count, or the grid's top if none has.
 spec fn is_upper_end(end: Figure, belt: Belt, count: Int) -> Bool {
-  is_on_grid = any row in belt.rows { row.contains(count) }
-  stops_short = is_on_grid and not belt.rows[belt.rows.size - 1].contains(count)
-  end.is_complete == (stops_short and not interval.is_accepted_above(belt, count))
-    and if is_on_grid {
+  end.is_complete == interval.is_complete(belt, count)
+    and if interval.is_on_grid(belt, count) {
       (any row in belt.rows { row.contains(count) and row.signal == end.signal })
         and every row in belt.rows {
           if row.contains(count) { row.signal <= end.signal }

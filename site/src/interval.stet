@@ -61,10 +61,24 @@ spec fn is_in_reach_above(belt: Belt, at: Size, count: Int) -> Bool {
 }
 
 // Whether a taller grid would have another row with the count, as far up as the page looks.
-pub spec fn is_accepted_above(belt: Belt, count: Int) -> Bool {
+spec fn is_accepted_above(belt: Belt, count: Int) -> Bool {
   any at: Size {
     is_in_reach_above(belt, at, count) and would_contain(belt, at, count)
   }
+}
+
+pub spec fn is_on_grid(belt: Belt, count: Int) -> Bool {
+  any row in belt.rows { row.contains(count) }
+}
+
+// Whether some row has the count, and the top one doesn't.
+spec fn stops_short(belt: Belt, count: Int) -> Bool {
+  is_on_grid(belt, count) and not belt.rows[belt.rows.size - 1].contains(count)
+}
+
+// An interval that stops short of the top is complete, unless a higher row has the count again.
+pub spec fn is_complete(belt: Belt, count: Int) -> Bool {
+  stops_short(belt, count) and not is_accepted_above(belt, count)
 }
 
 pub fn judge(belt: Belt, observed: Int) -> Verdict {
@@ -76,12 +90,9 @@ pub fn judge(belt: Belt, observed: Int) -> Verdict {
   claim if result is :upper_limit | :provisional_upper_limit { belt.rows[0].contains(observed) }
   claim (result == :cut_off) == belt.rows[belt.rows.size - 1].contains(observed)
 
-  // An interval that stops short of the top is complete, unless a higher row has the count again.
-  spec is_on_grid = any row in belt.rows { row.contains(observed) }
-  spec stops_short = is_on_grid and not belt.rows[belt.rows.size - 1].contains(observed)
-  claim result.is_complete == (stops_short and not is_accepted_above(belt, observed))
-  claim (result == :resumes) == (stops_short and is_accepted_above(belt, observed))
-  claim (result == :missed) == not is_on_grid
+  claim result.is_complete == is_complete(belt, observed)
+  claim (result == :resumes) == (stops_short(belt, observed) and is_accepted_above(belt, observed))
+  claim (result == :missed) == not is_on_grid(belt, observed)
 
   // It's provisional on any step coarser than 0.01, even where refining wouldn't move it.
   claim result.is_provisional == (result.is_complete and belt.grid.step.size > 0.01)
@@ -150,11 +161,6 @@ fn highest_signal_above(belt: Belt, observed: Int) -> Signal? {
   belt.grid.signal(try highest)
 }
 
-// By Chernoff's bound on each tail, the counts whose ratio is at most R have at most 2R of the
-// probability. If a row can spare that much, it's full before it comes to any of them. A count's
-// ratio only falls once the signal is past its best one, so the same goes for every higher row.
 fn is_out_of_reach(belt: Belt, count: Int, signal: F64) -> Bool {
-  spare = 1.0 - F64(belt.confidence.target) / F64(poisson.certain)
-  signal > poisson.best_signal(count, belt.background)
-    and 2.0 * poisson.likelihood_ratio(count, signal, belt.background) < spare
+  poisson.is_out_of_reach(count, signal, belt.background, belt.confidence.target)
 }

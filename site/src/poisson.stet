@@ -1,4 +1,5 @@
-// The statistics of a counting experiment. All of the floating-point physics is in this file.
+// The statistics of a counting experiment. They're in floating point, so the proofs take them on
+// trust, and they're only tested.
 
 // Probabilities are whole numbers of parts in a trillion, so that they add up exactly.
 pub const certain = 1_000_000_000_000
@@ -33,6 +34,17 @@ pub fn likelihood_ratio(count: Int, signal: F64, background: F64) -> Ratio {
 
   // When the trial signal is the best one, rounding can put it a hair ahead of itself.
   Ratio.of(min(trial - best, 0.0).exp()) else panic("a likelihood ratio isn't a number")
+}
+
+// Whether a row that holds `target` is sure to leave out `count`, at this signal and any higher.
+//
+// By Chernoff's bound on each tail, the counts whose ratio is at most R have at most 2R of the
+// probability. If a row can spare that much, it's full before it comes to any of them. A count's
+// ratio only falls once the signal is past its best one, so the same goes for every higher row.
+pub fn is_out_of_reach(count: Int, signal: F64, background: F64, target: Probability) -> Bool {
+  spare = 1.0 - F64(target) / F64(certain)
+  signal > best_signal(count, background)
+    and 2.0 * likelihood_ratio(count, signal, background) < spare
 }
 
 fn chance(count: Int, mean: F64) -> F64 {

@@ -22,13 +22,17 @@ spec fn value_of(text: Str) -> Int? {
     + (try parsed_int(digits)) * Int(10).power(most_places - digits.size)
 }
 
+// A rate in ten-millionths, times an exposure in thousandths, is in ten-billionths of an event. The
+// claims convert a signal's hundredths to those here, and the code does so by itself.
+spec fn in_ten_billionths(signal: Signal) -> Int { signal.units * (10_000_000_000 / 100) }
+
 // Whether a written rate is no higher than the signal's own, and whether it's no lower.
 spec fn is_at_most(text: Str, signal: Signal, exposure: Exposure) -> Bool {
-  value_of(text) is some(value) and value * exposure.units <= signal.units * 100_000_000
+  value_of(text) is some(value) and value * exposure.units <= in_ten_billionths(signal)
 }
 
 spec fn is_at_least(text: Str, signal: Signal, exposure: Exposure) -> Bool {
-  value_of(text) is some(value) and value * exposure.units >= signal.units * 100_000_000
+  value_of(text) is some(value) and value * exposure.units >= in_ten_billionths(signal)
 }
 
 pub fn written(signal: Signal, exposure: Exposure, rounding: Rounding) -> Text {
@@ -53,8 +57,8 @@ pub fn written(signal: Signal, exposure: Exposure, rounding: Rounding) -> Text {
 fn rounded(signal: Signal, exposure: Exposure, rounding: Rounding) -> Rounded {
   require 0 < signal <= setup.max_top
 
-  // Both of these are in ten-millionths, and multiplied by the exposure's thousandths.
-  spec exact = signal.units * 100_000_000
+  // The true rate and the worth of the last figure, each times the exposure.
+  spec exact = in_ten_billionths(signal)
   spec last = result.last_place * exposure.units
   claim 100 <= result.figures <= 999
   claim -2 <= result.places <= 7 and result.last_place == Int(10).pow(7 - result.places)
