@@ -52,7 +52,7 @@ pub view BeltChart() {
         <StackedRows/>
         <OpenRow/>
         <Observation/>
-        if bench.work.is_sliced and bench.found is some(span) { <SlicedColumn span={span}/> }
+        if bench.work.is_sliced and bench.finding.span is some(span) { <SlicedColumn span={span}/> }
       </svg>
     </div>
     <p class="axis-title across"><strong>"Count n"</strong></p>
@@ -120,8 +120,8 @@ view Observation() {
 // The observed count's cells, and their shadow on the axis of signals.
 view SlicedColumn(span: Interval) {
   (top, bottom) = (@rows.middle(@rows.flipped(span.last)), @rows.middle(@rows.flipped(span.first)))
-  lower = bench.work.belt.rows[span.first].signal
-  upper = conclusion.upper_label(bench.work.belt, span, bench.verdict)
+  lower = span.lower
+  upper = conclusion.upper_label(bench.finding) else return
   is_broken = place_label(upper, @counts, bench.observed).break_at is not none
   is_short = bottom - top < room_for_two_labels + if is_broken { room_for_second_line } else { 0.0 }
 

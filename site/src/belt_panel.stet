@@ -30,21 +30,23 @@ view Invitation() {
 }
 
 view Conclusion() {
-  <p id="limits">{conclusion.limits(bench.work.belt, bench.found, bench.verdict)}</p>
-  if conclusion.rates(bench.work.belt, bench.found, bench.verdict, bench.exposure) is some(rates) {
+  found = bench.finding
+
+  <p id="limits">{conclusion.limits(found)}</p>
+  if conclusion.rates(found, bench.exposure) is some(rates) {
     <p id="rates">{rates}</p>
   }
   <span
     id="verdict"
     class="badge"
-    class.warning={not bench.verdict.is_complete}
-    class.provisional={bench.verdict.is_provisional}
+    class.warning={found.standing == :incomplete}
+    class.provisional={found.standing == :provisional}
   >
-    {conclusion.badge(bench.verdict, bench.work.belt.confidence)}
+    {conclusion.badge(found)}
   </span>
-  if not bench.verdict.is_complete {
+  if found.standing == :incomplete {
     <button class="small slice end" on.click={bench.extend_grid()}>"Extend the grid"</button>
-  } else if bench.verdict.is_provisional {
+  } else if found.standing == :provisional {
     <button class="small end" on.click={bench.refine_grid()}>
       "Refine to {Step.hundredth.size}"
     </button>
@@ -53,11 +55,9 @@ view Conclusion() {
     <p id="warning" class="alert warning">{warning}</p>
   }
   <p class="explanation">
-    {conclusion.explain(bench.verdict, bench.observed)}
-    if bench.verdict.is_complete and bench.found is some(span) {
-      <span class.muted={not bench.verdict.is_provisional}>
-        " {conclusion.caveats(bench.work.belt, bench.observed, span, bench.verdict)}"
-      </span>
+    {conclusion.explain(found)}
+    if conclusion.caveats(found) is some(caveats) {
+      <span class.muted={found.standing == :final}>" {caveats}"</span>
     }
   </p>
 }

@@ -3,10 +3,12 @@
 import ./address
 import ./belt { Belt }
 import ./construction { Construction }
+import ./finding { Finding }
 import ./forecast { Forecast }
 import ./interval
 import ./row { Signal }
 import ./setup { Background, Confidence, Experiment, Exposure, Grid, Observed }
+import ./standing
 
 pub type Move =
   | start_over
@@ -34,8 +36,7 @@ pub live experiment = Experiment {
   exposure: @exposure,
 }
 
-pub live found = interval.slice(@work.belt, @observed)
-pub live verdict = interval.judge(@work.belt, @observed)
+pub live finding = Finding(@work.belt, @observed)
 
 // This slices at dozens of counts. It reads only the belt, so a step or a new count doesn't redo
 // it.
@@ -107,7 +108,7 @@ pub fn set_grid(grid: Grid) { rebuild(@work.belt.background, @work.belt.confiden
 
 pub fn extend_grid() { set_grid(interval.grid_with_room(@work.belt, @observed)) }
 pub fn extend_grid_for_forecast() { set_grid(forecast.grid_with_room(@work.belt)) }
-pub fn refine_grid() { set_grid(Grid { ..@work.belt.grid, step: :hundredth }) }
+pub fn refine_grid() { set_grid(Grid { ..@work.belt.grid, step: standing.final_step }) }
 
 // This chooses a background, so it drops any slide that's waiting for a frame. Otherwise that older
 // slide would undo it. A change that leaves the background alone lets the slide go ahead.

@@ -60,11 +60,11 @@ fn apply(change: Change, tab: BrowserTab, edit asked: Experiment) {
 
 fn expect_conclusion(tab: BrowserTab, asked: Experiment) {
   fresh = Belt(asked.background, asked.confidence, asked.grid)
-  (span, judged) = (interval.slice(fresh, asked.observed), interval.judge(fresh, asked.observed))
+  found = Finding(fresh, asked.observed)
   expect tab.texts(css("#stacked, #limits, #verdict")) == [
     "{fresh.rows.size} of {fresh.rows.size} rows",
-    conclusion.limits(fresh, span, judged),
-    conclusion.badge(judged, asked.confidence),
+    conclusion.limits(found),
+    conclusion.badge(found),
   ]
   expect tab.texts(css("#warning")).first() == conclusion.warning(asked.background, asked.observed)
 
@@ -76,7 +76,7 @@ fn expect_conclusion(tab: BrowserTab, asked: Experiment) {
     forecast_wording.figure(foreseen.sensitivity),
     forecast_wording.badge(foreseen.standing, asked.confidence),
   ]
-  expect tab.texts(css("#rates")).first() == conclusion.rates(fresh, span, judged, asked.exposure)
+  expect tab.texts(css("#rates")).first() == conclusion.rates(found, asked.exposure)
   expect tab.texts(css("#forecast .rate")).first()
     == asked.exposure.map(given => forecast_wording.figure_as_rate(foreseen.sensitivity, given))
 }

@@ -1,62 +1,63 @@
 // Puts a slice of the belt into words.
 import ./belt { Belt }
-import ./interval { Interval, Verdict }
+import ./finding { Finding }
+import ./interval { Interval }
 import ./poisson { one_percent }
 import ./rate
 import ./row { Signal }
-import ./setup { Background, Confidence, Exposure, Observed }
+import ./setup { Background, Exposure, Observed }
+import ./standing { Standing }
 import ./wording { percentage }
 
-pub fn badge(verdict: Verdict, confidence: Confidence) -> Text {
-  match verdict {
-    :upper_limit => "Upper limit, {confidence.label} CL"
-    :two_sided => "Two-sided, {confidence.label} CL"
-    :provisional_upper_limit => "Provisional upper limit"
-    :provisional_two_sided => "Provisional two-sided"
-    :cut_off | :resumes | :missed => "Incomplete, {confidence.label} CL"
+pub fn badge(found: Finding) -> Text {
+  is_upper_limit = found.verdict == :upper_limit
+  level = "{found.confidence.label} CL"
+  match found.standing {
+    :incomplete => "Incomplete, {level}"
+    :provisional => if is_upper_limit { "Provisional upper limit" } else { "Provisional two-sided" }
+    :final => if is_upper_limit { "Upper limit, {level}" } else { "Two-sided, {level}" }
   }
 }
 
-// An incomplete or provisional interval isn't written as a limit, which someone might quote.
-pub fn limits(belt: Belt, found: Interval?, verdict: Verdict) -> Text {
-  claim result.contains("≤") == (found is not none and verdict is :upper_limit | :two_sided)
+pub fn limits(found: Finding) -> Text {
+  claim result.contains("≤") == (found.standing == :final)
 
-  span = found else return "No interval yet"
-  (lower, upper) = (belt.rows[span.first].signal, belt.rows[span.last].signal)
-  if verdict.is_provisional { return "{lower} to {upper} on this grid" }
-  if verdict.is_complete { "{lower} ≤ μ ≤ {upper}" } else { "{lower} to at least {upper}" }
+  span = found.span else return "No interval yet"
+  worded(found.standing, "μ", "{span.lower}", "{span.upper}")
 }
 
 // The same interval for each tonne-year. It's no more fit to quote than it is in events. Its ends
 // are rounded outward, except for one that follows "at least".
-pub fn rates(belt: Belt, found: Interval?, verdict: Verdict, exposure: Exposure?) -> Text? {
-  claim (result is none) == (found is none or exposure is none)
-  claim if result is some(text) { text.contains("≤") == (verdict is :upper_limit | :two_sided) }
+pub fn rates(found: Finding, exposure: Exposure?) -> Text? {
+  claim (result is none) == (found.span is none or exposure is none)
+  claim if result is some(text) { text.contains("≤") == (found.standing == :final) }
 
-  (span, divisor) = (try found, try exposure)
-  lower = rate.written(belt.rows[span.first].signal, divisor, :down)
-  upper = rate.written(
-    belt.rows[span.last].signal,
-    divisor,
-    if verdict.is_complete { :up } else { :down },
-  )
-  if verdict.is_provisional { return "{lower} to {upper} {rate.unit} on this grid" }
-  if not verdict.is_complete { return "{lower} to at least {upper} {rate.unit}" }
-  "{lower} ≤ rate ≤ {upper} {rate.unit}"
+  (span, divisor) = (try found.span, try exposure)
+  lower = rate.written(span.lower, divisor, :down)
+  upper = rate.written(span.upper, divisor, if found.standing == :incomplete { :down } else { :up })
+  worded(found.standing, "rate", lower, "{upper} {rate.unit}")
+}
+
+// An incomplete or provisional interval isn't written as a limit, which someone might quote.
+fn worded(standing: Standing, quantity: Str, lower: Str, upper: Str) -> Text {
+  match standing {
+    :incomplete => "{lower} to at least {upper}"
+    :provisional => "{lower} to {upper} on this grid"
+    :final => "{lower} ≤ {quantity} ≤ {upper}"
+  }
 }
 
 // What the chart writes at the interval's upper end.
-pub fn upper_label(belt: Belt, span: Interval, verdict: Verdict) -> Text {
-  upper = belt.rows[span.last].signal
-  if verdict.is_complete { "{upper}" } else { "{upper} ↑ incomplete" }
+pub fn upper_label(found: Finding) -> Text? {
+  upper = (try found.span).upper
+  if found.standing == :incomplete { "{upper} ↑ incomplete" } else { "{upper}" }
 }
 
-pub fn explain(verdict: Verdict, observed: Int) -> Text {
-  seen = observed.with_noun("event", "events")
-  match verdict {
-    :upper_limit | :provisional_upper_limit =>
-      "The row for no signal accepts {seen}, so the interval reaches zero."
-    :two_sided | :provisional_two_sided => "The row for no signal doesn’t accept {seen}, so zero is left out. A discovery takes a stricter test."
+pub fn explain(found: Finding) -> Text {
+  seen = found.observed.with_noun("event", "events")
+  match found.verdict {
+    :upper_limit => "The row for no signal accepts {seen}, so the interval reaches zero."
+    :two_sided => "The row for no signal doesn’t accept {seen}, so zero is left out. A discovery takes a stricter test."
     :cut_off => "The top row still accepts {seen}. That’s the edge of the grid, and not a limit."
     :resumes => "The grid ends in a gap: a row above its top would accept {seen} again."
     :missed =>
@@ -64,17 +65,17 @@ pub fn explain(verdict: Verdict, observed: Int) -> Text {
   }
 }
 
-// The ways in which the grid shows through in an interval.
-pub fn caveats(belt: Belt, observed: Int, span: Interval, verdict: Verdict) -> Text {
-  gaps = belt.rows[span.first..span.last].count(row => not row.contains(observed))
-  untested = if verdict.is_provisional {
-    "The confidence level holds only for the signals tested, so refine before quoting."
-  } else {
-    "Signals between the rows weren’t tested, and could widen it."
+// The ways in which the grid shows through in a complete interval.
+pub fn caveats(found: Finding) -> Text? {
+  untested = match found.standing {
+    :incomplete => return none
+    :provisional =>
+      "The confidence level holds only for the signals tested, so refine before quoting."
+    :final => "Signals between the rows weren’t tested, and could widen it."
   }
 
-  if gaps == 0 { return untested }
-  "It spans a gap of {gaps.with_noun("row", "rows")} without this count. {untested}"
+  if found.gaps == 0 { return untested }
+  "It spans a gap of {found.gaps.with_noun("row", "rows")} without this count. {untested}"
 }
 
 // A count far below the background gives a tight limit, but more likely means a wrong background.
@@ -105,14 +106,10 @@ pub proof fn an_incomplete_interval_says_so(belt: Belt, observed: Int, span: Int
 
   spec lower = belt.rows[span.first].signal
   spec upper = belt.rows[span.last].signal
-  claim if interval.judge(belt, observed) returns verdict {
-    (if badge(verdict, belt.confidence) returns text {
-      text == "Incomplete, {belt.confidence.label} CL"
-    })
-      and (if limits(belt, interval.slice(belt, observed), verdict) returns text {
-        text == "{lower} to at least {upper}"
-      })
-      and (if upper_label(belt, span, verdict) returns text { text == "{upper} ↑ incomplete" })
+  claim if Finding(belt, observed) returns found {
+    (if badge(found) returns text { text == "Incomplete, {belt.confidence.label} CL" })
+      and (if limits(found) returns text { text == "{lower} to at least {upper}" })
+      and (if upper_label(found) returns text { text == some("{upper} ↑ incomplete") })
   }
 }
 
@@ -123,14 +120,12 @@ pub proof fn a_provisional_interval_says_so(belt: Belt, observed: Int, span: Int
 
   spec lower = belt.rows[span.first].signal
   spec upper = belt.rows[span.last].signal
-  claim if interval.judge(belt, observed) returns verdict {
-    (if badge(verdict, belt.confidence) returns text {
+  claim if Finding(belt, observed) returns found {
+    (if badge(found) returns text {
       text == (if span.first == 0 { "Provisional upper limit" } else { "Provisional two-sided" })
     })
-      and (if limits(belt, interval.slice(belt, observed), verdict) returns text {
-        text == "{lower} to {upper} on this grid"
-      })
-      and (if upper_label(belt, span, verdict) returns text { text == "{upper}" })
+      and (if limits(found) returns text { text == "{lower} to {upper} on this grid" })
+      and (if upper_label(found) returns text { text == some("{upper}") })
   }
 }
 
@@ -141,8 +136,8 @@ pub proof fn a_final_interval_is_written_as_limits(belt: Belt, observed: Int, sp
 
   spec lower = belt.rows[span.first].signal
   spec upper = belt.rows[span.last].signal
-  claim if interval.judge(belt, observed) returns verdict {
-    (if badge(verdict, belt.confidence) returns text {
+  claim if Finding(belt, observed) returns found {
+    (if badge(found) returns text {
       text
         == if span.first == 0 {
           "Upper limit, {belt.confidence.label} CL"
@@ -150,19 +145,17 @@ pub proof fn a_final_interval_is_written_as_limits(belt: Belt, observed: Int, sp
           "Two-sided, {belt.confidence.label} CL"
         }
     })
-      and (if limits(belt, interval.slice(belt, observed), verdict) returns text {
-        text == "{lower} ≤ μ ≤ {upper}"
-      })
-      and (if upper_label(belt, span, verdict) returns text { text == "{upper}" })
+      and (if limits(found) returns text { text == "{lower} ≤ μ ≤ {upper}" })
+      and (if upper_label(found) returns text { text == some("{upper}") })
   }
 }
 
 pub proof fn a_miss_gives_no_numbers(belt: Belt, observed: Int) {
   require not interval.is_on_grid(belt, observed)
 
-  spec verdict = interval.judge(belt, observed)
-  claim badge(verdict, belt.confidence) == "Incomplete, {belt.confidence.label} CL"
-  claim limits(belt, interval.slice(belt, observed), verdict) == "No interval yet"
+  spec found = Finding(belt, observed)
+  claim badge(found) == "Incomplete, {belt.confidence.label} CL"
+  claim limits(found) == "No interval yet"
 }
 
 // A rate has the ends of this belt's interval, and is hedged just as that is.
@@ -178,8 +171,8 @@ pub proof fn a_rate_is_that_of_its_interval(
   spec lower = rate.written(belt.rows[span.first].signal, exposure, :down)
   spec upper =
     rate.written(belt.rows[span.last].signal, exposure, if is_incomplete { :down } else { :up })
-  claim if interval.judge(belt, observed) returns verdict {
-    if rates(belt, interval.slice(belt, observed), verdict, exposure) returns text {
+  claim if Finding(belt, observed) returns found {
+    if rates(found, exposure) returns text {
       text == some(
         if is_incomplete {
           "{lower} to at least {upper} events per tonne-year"
@@ -192,9 +185,9 @@ pub proof fn a_rate_is_that_of_its_interval(
     }
   }
 
-  prove interval.slice(belt, observed) is some(found)
-    and found.first == span.first
-    and found.last == span.last
+  prove interval.slice(belt, observed) is some(sliced)
+    and sliced.first == span.first
+    and sliced.last == span.last
 
   prove "{lower} to at least {upper} {rate.unit}"
     == "{lower} to at least {upper} events per tonne-year"
@@ -214,8 +207,8 @@ pub proof fn a_limit_rules_out_no_untested_signal(
   require 0 <= signal.units <= belt.grid.top * 100
   require signal < belt.rows[span.first].signal or signal > belt.rows[span.last].signal
 
-  claim if interval.judge(belt, observed) returns verdict {
-    if limits(belt, interval.slice(belt, observed), verdict) returns text {
+  claim if Finding(belt, observed) returns found {
+    if limits(found) returns text {
       if text.contains("≤") {
         signal.units < belt.rows.size
           and belt.rows[signal.units].signal == signal

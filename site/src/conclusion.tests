@@ -13,7 +13,7 @@ fn check_explanations(background: setup.Background, confidence: Confidence, grid
     (on_grid, above) = (accepts[..belt.rows.size].has(true), accepts[belt.rows.size..].has(true))
     is_whole = on_grid and not at_top and not above
 
-    said = explain(interval.judge(belt, observed), observed)
+    said = explain(Finding(belt, observed))
     expect said.contains("The row for no signal accepts {observed} ") == (is_whole and at_zero)
     expect said.contains("no signal doesn’t accept {observed} ") == (is_whole and not at_zero)
     expect said.contains("The top row still accepts {observed} ") == at_top
@@ -50,8 +50,7 @@ test "no written rate rules out an accepted signal, or overstates what it's at l
 ) {
   belt = Belt(F64(tenths) / 10.0, confidence, Grid { top, step: :quarter })
   for observed in 0..=setup.max_observed {
-    (found, verdict) = (interval.slice(belt, observed), interval.judge(belt, observed))
-    said = rates(belt, found, verdict, exposure) else continue
+    said = rates(Finding(belt, observed), exposure) else continue
     [lower, upper] = events_in(said, exposure) else panic("an interval has two ends")
     accepted = belt.rows.filter(row => row.contains(observed)).map(row => exactly(row.signal))
     expect accepted.all(signal => lower <= signal)

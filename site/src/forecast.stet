@@ -4,6 +4,7 @@ import ./interval
 import ./poisson { Probability, one_percent }
 import ./row { Signal }
 import ./setup { Background, Grid }
+import ./standing { Standing }
 
 const median_share = 50 * one_percent
 
@@ -21,9 +22,6 @@ pub data Figure { signal: Signal, is_complete: Bool }
 
 pub data Outcome { key count: Int, chance: Probability, upper_end: Figure }
 pub data Bounds { low: Outcome, high: Outcome }
-
-// How far the figures can be trusted.
-pub type Standing = incomplete | provisional | final
 
 // Where a count stands. Outside the inner band, it has the widest band that it's outside.
 pub type Placing = inside | below(Band) | above(Band)
@@ -125,13 +123,7 @@ pub fn Forecast.new(belt: Belt) -> Forecast {
 
   // The sensitivity uses every interval that the other figures do.
   sensitivity = average(outcomes)
-  standing: Standing = if not sensitivity.is_complete {
-    :incomplete
-  } else if belt.grid.step == :hundredth {
-    :final
-  } else {
-    :provisional
-  }
+  standing = Standing(sensitivity.is_complete, belt.grid.step)
 
   Forecast {
     median: outcomes[count_reaching(median_share, background)],

@@ -1,7 +1,8 @@
 // Puts the expected limit into words.
-import ./forecast { Band, Bounds, Figure, Placing, Standing }
+import ./forecast { Band, Bounds, Figure, Placing }
 import ./rate
 import ./setup { Confidence, Exposure }
+import ./standing { Standing }
 
 pub fn figure(value: Figure) -> Text {
   claim result.contains("at least") == not value.is_complete

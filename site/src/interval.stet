@@ -4,8 +4,9 @@ import ./poisson
 import ./row { Row, Signal, events }
 import ./setup { Grid }
 
-// `first` and `last` are rows of the belt, and both are in the interval.
-pub data Interval { first: Size, last: Size, touches_edge: Bool }
+// `first` and `last` are rows of the belt, and both are in the interval. `lower` and `upper` are
+// their signals.
+pub data Interval { first: Size, last: Size, lower: Signal, upper: Signal, touches_edge: Bool }
 
 pub fn Interval.has(self, row: Size) -> Bool { @first <= row <= @last }
 
@@ -26,26 +27,29 @@ pub fn slice(belt: Belt, observed: Int) -> Interval? {
       and belt.rows[found.last].contains(observed)
   }
 
+  claim if result is some(found) {
+    found.lower == belt.rows[found.first].signal and found.upper == belt.rows[found.last].signal
+  }
+
   claim if result is some(found) { found.touches_edge == (found.last == belt.rows.size - 1) }
 
   first = try belt.rows.find_where(row => row.contains(observed))
   last = try belt.rows.find_last_where(row => row.contains(observed))
-  Interval { first, last, touches_edge: last == belt.rows.size - 1 }
+  (lower, upper) = (belt.rows[first].signal, belt.rows[last].signal)
+  Interval { first, last, lower, upper, touches_edge: last == belt.rows.size - 1 }
 }
 
 // What a slice amounts to.
-// - The provisional ones: it's complete, but the grid is too coarse for it to be quoted.
+// - `upper_limit` and `two_sided`: the interval is complete, and does or doesn't reach zero.
 // - `cut_off`: the interval touches the top of the grid.
 // - `resumes`: it stops short of the top, but only in a gap, and a higher row has the count again.
 // - `missed`: no row of the grid has the count.
-pub table Verdict         | is_complete: Bool | is_provisional: Bool {
-  upper_limit             | true              | false
-  two_sided               | true              | false
-  provisional_upper_limit | true              | true
-  provisional_two_sided   | true              | true
-  cut_off                 | false             | false
-  resumes                 | false             | false
-  missed                  | false             | false
+pub table Verdict | is_complete: Bool {
+  upper_limit     | true
+  two_sided       | true
+  cut_off         | false
+  resumes         | false
+  missed          | false
 }
 
 // Whether the row at `at` would contain the count, if the grid went that high.
@@ -86,25 +90,18 @@ pub fn judge(belt: Belt, observed: Int) -> Verdict {
   claim if belt.rows[belt.rows.size - 1].contains(observed) { not result.is_complete }
 
   // Nobody is told that they've ruled out zero when background alone accepts their count.
-  claim if result is :two_sided | :provisional_two_sided { not belt.rows[0].contains(observed) }
-  claim if result is :upper_limit | :provisional_upper_limit { belt.rows[0].contains(observed) }
+  claim if result == :two_sided { not belt.rows[0].contains(observed) }
+  claim if result == :upper_limit { belt.rows[0].contains(observed) }
   claim (result == :cut_off) == belt.rows[belt.rows.size - 1].contains(observed)
 
   claim result.is_complete == is_complete(belt, observed)
   claim (result == :resumes) == (stops_short(belt, observed) and is_accepted_above(belt, observed))
   claim (result == :missed) == not is_on_grid(belt, observed)
 
-  // It's provisional on any step coarser than 0.01, even where refining wouldn't move it.
-  claim result.is_provisional == (result.is_complete and belt.grid.step.size > 0.01)
-
   found = slice(belt, observed) else return :missed
   if found.touches_edge { return :cut_off }
   if highest_signal_above(belt, observed) is not none { return :resumes }
-  if belt.grid.step == :hundredth {
-    if found.first == 0 { :upper_limit } else { :two_sided }
-  } else {
-    if found.first == 0 { :provisional_upper_limit } else { :provisional_two_sided }
-  }
+  if found.first == 0 { :upper_limit } else { :two_sided }
 }
 
 // A taller grid, whose top is clear of every row that has the count.

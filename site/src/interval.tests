@@ -1,3 +1,4 @@
+import ./finding { Finding }
 import ./setup { Confidence, Grid }
 
 test "intervals match the paper's tables to within a step" {
@@ -17,17 +18,20 @@ test "intervals match the paper's tables to within a step" {
   found = slice(belt, observed) else panic("there's no interval")
   expect (found.first - lower).abs() <= 1 and (found.last - upper).abs() <= 1
   expect judge(belt, observed) == if lower == 0 { Verdict.upper_limit } else { :two_sided }
+  expect Finding(belt, observed).standing == :final
 }
 
 test "an interval spans a gap" {
   belt = Belt(2.5, :cl90, Grid { top: 2, step: :twentieth })
   expect not belt.rows[20].contains(0)
-  expect slice(belt, 0) == Interval { first: 0, last: 23, touches_edge: false }
+  expect slice(belt, 0)
+    == Interval { first: 0, last: 23, lower: 0, upper: 1.15, touches_edge: false }
 }
 
 test "a grid that ends in a gap isn't trusted" {
   belt = Belt(2.5, :cl90, Grid { top: 1, step: :twentieth })
-  expect slice(belt, 0) == Interval { first: 0, last: 16, touches_edge: false }
+  expect slice(belt, 0)
+    == Interval { first: 0, last: 16, lower: 0, upper: 0.8, touches_edge: false }
   expect judge(belt, 0) == :resumes
   expect highest_signal_above(belt, 0) == 1.15
 }
@@ -76,6 +80,7 @@ test "no row contains a count once it's out of reach" (thousandths: u16, confide
 test "the widest interval of all fits the tallest grid, at the finest step" {
   belt = Belt(0.0, :cl99, Grid { top: setup.max_top, step: :hundredth })
   expect judge(belt, setup.max_observed) == :two_sided
+  expect Finding(belt, setup.max_observed).standing == :final
 }
 
 test "extending the grid once is enough" (

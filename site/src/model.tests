@@ -3,10 +3,10 @@
 // far above any grid. Keep it that way.
 import ./belt { Belt }
 import ./conclusion
+import ./finding { Finding }
 import ./forecast { Forecast }
 import ./forecast_wording
 import ./generated { Thousandths }
-import ./interval
 import ./rate
 import ./reading
 import ./row { Signal }
@@ -183,10 +183,10 @@ fn compare(background: Background, confidence: Confidence, grid: Grid) {
   }
 
   for observed in 0..=setup.max_observed {
-    (found, verdict) = (interval.slice(belt, observed), interval.judge(belt, observed))
+    found = Finding(belt, observed)
     limits = plain_limits(plain, grid, observed)
-    expect conclusion.limits(belt, found, verdict) == limits
-    expect conclusion.rates(belt, found, verdict, compared_exposure)
+    expect conclusion.limits(found) == limits
+    expect conclusion.rates(found, compared_exposure)
       == if limits == "No interval yet" {
         none
       } else {

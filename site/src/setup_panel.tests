@@ -2,7 +2,7 @@ import test_tabs { css, open_tab }
 import ./belt { Belt }
 import ./browsing { enter, open_sliced, open_touch_tab }
 import ./conclusion
-import ./interval
+import ./finding { Finding }
 
 with test_tabs
 
@@ -88,7 +88,7 @@ test "while a key is held on the slider, each result belongs to the background t
     expect tab.value("Expected background") == "{background}"
     expect tab.value("Slide the background") == "{background}"
     expect tab.texts(css("#limits"))
-      == [conclusion.limits(belt, interval.slice(belt, 4), interval.judge(belt, 4))]
+      == [conclusion.limits(Finding(belt, 4))]
   }
 }
 
