@@ -49,8 +49,6 @@ h2 { font-family: var(--font-heading); font-size: 1.35rem }
   background: color-mix(in srgb, var(--tone) 11%, transparent);
 }
 
-.badge.provisional { border: 1px dashed currentColor; background: none; font-style: italic }
-
 .legend {
   display: flex;
   gap: 0.8rem;

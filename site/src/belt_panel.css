@@ -11,12 +11,11 @@
 .question strong { display: block }
 #rates, .explanation, #warning { flex-basis: 100% }
 #warning { padding: 0.3rem 0.6rem }
-.end { margin-left: auto }
 
-button { background: var(--card) }
-button.slice { background: var(--observed); color: var(--card) }
-button:hover { filter: brightness(0.94) }
-.badge:not(.warning, .provisional) { background: var(--card) }
+.callout :global(button) { background: var(--card) }
+.callout :global(button:is(.slice, .extend)) { background: var(--observed); color: var(--card) }
+.callout :global(button:hover) { filter: brightness(0.94) }
+.callout :global(.badge:not(.warning, .provisional)) { background: var(--card) }
 
 #limits { color: var(--observed); font: 700 1.6rem / 1.2 var(--font-heading) }
 #rates { color: var(--observed); font: 700 1.05rem / 1.2 var(--font-heading) }

@@ -3,7 +3,7 @@ import icons { Icon }
 import ./belt_chart { BeltChart }
 import ./bench
 import ./conclusion
-import ./setup { Step }
+import ./standing_badge { StandingBadge }
 
 pub view BeltPanel() {
   <section class="panel">
@@ -36,21 +36,12 @@ view Conclusion() {
   if conclusion.rates(found, bench.exposure) is some(rates) {
     <p id="rates">{rates}</p>
   }
-  <span
+  <StandingBadge
     id="verdict"
-    class="badge"
-    class.warning={found.standing == :incomplete}
-    class.provisional={found.standing == :provisional}
-  >
-    {conclusion.badge(found)}
-  </span>
-  if found.standing == :incomplete {
-    <button class="small slice end" on.click={bench.extend_grid()}>"Extend the grid"</button>
-  } else if found.standing == :provisional {
-    <button class="small end" on.click={bench.refine_grid()}>
-      "Refine to {Step.hundredth.size}"
-    </button>
-  }
+    standing={found.standing}
+    label={conclusion.badge(found)}
+    on.extend={bench.extend_grid()}
+  />
   if conclusion.warning(bench.work.belt.background, bench.observed) is some(warning) {
     <p id="warning" class="alert warning">{warning}</p>
   }

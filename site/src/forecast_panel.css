@@ -25,7 +25,6 @@ dd { margin: 0 }
 .note { flex-basis: 100%; font-size: 0.8rem }
 
 .standing { display: flex; flex-wrap: wrap; align-items: center; gap: 0.25rem 0.75rem }
-.standing button { margin-left: auto }
 .standing p { flex-basis: 100% }
 
 .callout { --tone: var(--observed); min-height: 0 }

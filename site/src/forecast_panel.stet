@@ -6,7 +6,7 @@ import ./forecast { Band }
 import ./forecast_chart { ForecastChart }
 import ./forecast_wording
 import ./locked { Locked }
-import ./setup { Step }
+import ./standing_badge { StandingBadge }
 
 pub view ForecastPanel() {
   <section id="forecast" class="panel" aria-labelledby="forecast-title" tabindex="-1">
@@ -39,7 +39,7 @@ view Summary() {
       "upper end."
     </p>
     <Figures/>
-    <Standing/>
+    <Trust/>
     if bench.work.is_sliced {
       <p id="placing" class="callout" aria-live="polite">
         {forecast_wording.placing(bench.expected.place(bench.observed))}
@@ -81,28 +81,20 @@ view Line(name: Str, figure: Str, rate: Text? = none, children: view()) {
   </div>
 }
 
-view Standing() {
+view Trust() {
   standing = bench.expected.standing
 
   <div class="standing" aria-live="polite" tabindex="-1">
-    <span
-      class="badge"
-      class.warning={standing == :incomplete}
-      class.provisional={standing == :provisional}
-    >
-      {forecast_wording.badge(standing, bench.work.belt.confidence)}
-    </span>
+    <StandingBadge
+      standing={standing}
+      label={forecast_wording.badge(standing, bench.work.belt.confidence)}
+      on.extend={bench.extend_grid_for_forecast()}
+    />
     match standing {
-      :incomplete => {
-        <button class="small" on.click={bench.extend_grid_for_forecast()}>"Extend the grid"</button>
-        <p class="muted">"Some counts’ intervals run off the grid."</p>
-      }
-      :provisional => {
-        <button class="small" on.click={bench.refine_grid()}>
-          "Refine to {Step.hundredth.size}"
-        </button>
-        <p class="muted">"These are rows of a coarse grid, so refine before quoting."</p>
-      }
+      :incomplete => <p class="muted">"Some counts’ intervals run off the grid."</p>
+      :provisional => <p class="muted">
+        "These are rows of a coarse grid, so refine before quoting."
+      </p>
       :final => {}
     }
   </div>
