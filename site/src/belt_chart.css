@@ -8,9 +8,6 @@
 .open-row.thin { stroke: currentColor; stroke-width: 3 }
 .newest { color: var(--newest) }
 
-.observation line { stroke: var(--observed); stroke-width: 1.5; stroke-dasharray: 4 4 }
-.plot .observation text { fill: var(--observed); font-weight: 600 }
-
 .slice { fill: var(--observed) }
 .shadow { opacity: 0.13 }
 .span { stroke: var(--observed); stroke-width: 4; stroke-linecap: round }
@@ -26,9 +23,9 @@
   text-anchor: start;
 }
 
-/* On a phone, a label toward the right ends at its line, so that it stays in the panel. */
-@container (max-width: 29rem) {
-  .plot .leftward { text-anchor: end }
+/* A wide belt has room to center the observation's label on its line, even toward the right. */
+@container (width > 29rem) {
+  #belt :global(.leftward) { text-anchor: middle }
 }
 
 /* In a laptop's short window, the chart gives up some height to keep a warning above the steps. */

@@ -3,7 +3,7 @@ import ./bench
 import ./conclusion
 import ./interval { Interval }
 import ./pacing
-import ./plot { Bands, CountTicks, ValueTick }
+import ./plot { Bands, CountTicks, ObservedLabel, ObservedLine, ValueTick }
 
 // Beyond this many, rows are too thin to draw a line between.
 const most_ruled_rows = 81
@@ -51,7 +51,8 @@ pub view BeltChart() {
         <CountTicks counts={@counts}/>
         <StackedRows/>
         <OpenRow/>
-        <Observation/>
+        <ObservedLine counts={@counts} observed={bench.observed}/>
+        <ObservedLabel counts={@counts} observed={bench.observed} rise={9}/>
         if bench.work.is_sliced and bench.finding.span is some(span) { <SlicedColumn span={span}/> }
       </svg>
     </div>
@@ -105,15 +106,6 @@ view OpenRow() {
         <Cells count={candidate.count} first={at} last={at}/>
       </g>
     }
-  </g>
-}
-
-view Observation() {
-  x = @counts.middle(bench.observed)
-
-  <g class="observation">
-    <line x1="{x}%" x2="{x}%" y1="0" y2="100%"/>
-    <text class.leftward={x > 80.0} x="{x}%" y="-9">"observed {bench.observed}"</text>
   </g>
 }
 

@@ -1,6 +1,8 @@
 import test_tabs { BrowserTab, css, open_tab }
 import ./browsing { open_sliced }
-import ./reading { belt_cells, conclusion_of, crowded_limits, least_count_gap, measure, opening_belt, overprinted }
+import ./reading {
+  belt_cells, conclusion_of, crowded_limits, least_count_gap, measure, opening_belt, overprinted,
+}
 
 with test_tabs
 
@@ -25,7 +27,7 @@ test "the slice follows the observation, in words and on the chart" {
   expect tab.texts(css("#belt .limit")) == ["0.25", "8.25"]
   expect rows_up(tab, ".span", "y1").is_near(33.5, 0.001)
   expect rows_up(tab, ".span", "y2").is_near(1.5, 0.001)
-  expect measure(tab, "#belt .observation line", "x1", opening_belt.columns).is_near(6.5, 0.001)
+  expect measure(tab, "#belt line.observed", "x1", opening_belt.columns).is_near(6.5, 0.001)
 }
 
 test "a finished belt is drawn above the open row too, with a shadow as tall as the interval" {
@@ -39,7 +41,7 @@ test "an observation beyond the belt is still on the chart" {
   tab = open_tab("/?observed=30")
 
   // The counts now go from 0 to 31.
-  expect measure(tab, "#belt .observation line", "x1", 32.0).is_near(30.5, 0.001)
+  expect measure(tab, "#belt line.observed", "x1", 32.0).is_near(30.5, 0.001)
 }
 
 test "at any width, the observation's label is inside its panel, and the counts stand apart" {
@@ -51,7 +53,7 @@ test "at any width, the observation's label is inside its panel, and the counts 
   // From 10 up, each count makes the chart wider, until the belt is wider still.
   for observed in [0, 10, 11, 14, 22, 23, 29, 30] {
     tab.type("Slide the observation", "{observed}")
-    label = tab.bounding_box(css("#belt .observation text"))
+    label = tab.bounding_box(css("#belt text.observed"))
     expect panel.x + 4.0 <= label.x and label.x + label.width <= panel.x + panel.width - 4.0
     expect tab.texts(css("#belt .count-tick")).size >= 4
     expect least_count_gap(tab, "#belt") >= 6.0

@@ -1,6 +1,6 @@
 .plot.ends { flex: 1; min-height: 11rem; margin-block: 1.3rem 1.7rem }
 .plot.chances { height: 4.5rem; margin-top: 0.8rem }
-.chances rect { fill: var(--waiting) }
+.chance { fill: var(--waiting) }
 
 /* These are the colors that limit plots customarily have. */
 .inner, .legend .inner { --tone: light-dark(#45c155, #238a3c) }
@@ -14,10 +14,6 @@ line.median { stroke: var(--foreground); stroke-width: 1.5 }
 .mark { overflow: visible; stroke-width: 1.25; stroke-linejoin: round }
 .mark circle { fill: var(--foreground); stroke: var(--card) }
 .mark path { fill: var(--card); stroke: var(--foreground) }
-
-line.observed { stroke: var(--observed); stroke-width: 1.5; stroke-dasharray: 4 4 }
-.plot text.observed { fill: var(--observed); font-weight: 600 }
-.plot text.leftward { text-anchor: end }
 
 .legend { flex-wrap: wrap; row-gap: 0; margin-top: 0.25rem }
 .legend :is(.complete, .median) { --tone: var(--foreground) }

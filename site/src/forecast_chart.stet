@@ -1,8 +1,10 @@
 // Each count that background alone might give: its upper end, and under that its chance.
 import ./bench
 import ./forecast { Band, Outcome }
-import ./plot { Bands, CountTicks, ValueTick, percent }
-import ./poisson { one_percent }
+import ./plot {
+  Bands, ChanceAxis, ChanceBar, ChanceTicks, CountTicks, ObservedLabel, ObservedLine, ValueTick,
+  percent,
+}
 import ./row { Signal, events }
 
 // The axis goes a little past the highest end, which leaves room for a band that has no top.
@@ -48,9 +50,13 @@ view UpperEnds() {
       <Shading band={:outer}/>
       <Shading band={:inner}/>
       <line class="median" x1="0" x2="100%" y1="{median}%" y2="{median}%"/>
-      <ObservedLine/>
+      if bench.work.is_sliced {
+        <ObservedLine counts={@counts} observed={bench.observed}/>
+      }
       for outcome in bench.expected.outcomes { <EndMark outcome={outcome}/> }
-      if bench.work.is_sliced { <ObservedLabel/> }
+      if bench.work.is_sliced {
+        <ObservedLabel counts={@counts} observed={bench.observed} rise={6}/>
+      }
     </svg>
   </div>
 }
@@ -75,51 +81,26 @@ view EndMark(outcome: Outcome) {
 }
 
 view Chances() {
-  highest = bench.expected.outcomes.map(outcome => outcome.chance).max()
-    else panic("no counts were averaged")
-  tallest = highest.ceil_div(one_percent)
-  spacing = plot.tick_spacing(tallest, 3)
-  ceiling = tallest.ceil_div(spacing) * spacing
+  axis = ChanceAxis(bench.expected.outcomes.map(outcome => outcome.chance), 3)
 
   <div class="plot chances">
     <svg id="chances" role="img" aria-label="The chance of each count from background alone">
-      for tick in 0..=ceiling by spacing {
-        <ValueTick y={percent(1.0 - F64(tick) / F64(ceiling))} label="{tick}%"/>
-      }
+      <ChanceTicks axis={axis}/>
       <CountTicks counts={@counts} most={most_count_ticks}/>
       for outcome in bench.expected.outcomes {
-        share = F64(outcome.chance) / F64(ceiling * one_percent)
-        <rect
-          x="{@counts.start(outcome.count, inset: 0.14)}%"
-          width="{@counts.length(0.72)}%"
-          y="{percent(1.0 - share)}%"
-          height="{percent(share)}%"
+        <ChanceBar
+          counts={@counts}
+          axis={axis}
+          count={outcome.count}
+          chance={outcome.chance}
+          class="chance"
         />
       }
-      <ObservedLine/>
+      if bench.work.is_sliced {
+        <ObservedLine counts={@counts} observed={bench.observed}/>
+      }
     </svg>
   </div>
-}
-
-view ObservedLine() {
-  if bench.work.is_sliced and bench.observed <= @counts.last {
-    x = @counts.middle(bench.observed)
-    <line class="observed" x1="{x}%" x2="{x}%" y1="0" y2="100%"/>
-  }
-}
-
-// Toward the right, the label ends at its line, so that it stays in the panel.
-view ObservedLabel() {
-  if bench.observed <= @counts.last {
-    x = @counts.middle(bench.observed)
-    <text class="observed" class.leftward={x > 80.0} x="{x}%" y="-6">
-      "observed {bench.observed}"
-    </text>
-  } else {
-    <text class="observed leftward" x="100%" y="-6">
-      "observed {bench.observed} is off the chart →"
-    </text>
-  }
 }
 
 fn y_of(signal: Signal) -> F64 { percent(1.0 - events(signal) / (F64(@axis_top) * headroom)) }

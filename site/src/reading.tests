@@ -49,7 +49,7 @@ pub fn overprinted(tab: BrowserTab, selector: Str) -> List<(Text, Text)> {
 pub fn crowded_limits(tab: BrowserTab) -> List<Text> {
   labels = tab.texts(css("#belt .limit"))
   if labels.is_empty() { return [] }
-  marks = tab.bounding_boxes(css("#belt .sliced rect, #belt .observation line"))
+  marks = tab.bounding_boxes(css("#belt .sliced rect, #belt line.observed"))
   var crowded = List<Text>()
   for at, box in tab.bounding_boxes(css("#belt .limit")) {
     if marks.any(mark => widened(mark, 3.0).overlaps(box)) { crowded.push(labels[at]) }

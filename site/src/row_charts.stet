@@ -1,7 +1,7 @@
 // The open row's counts: how probable each one is, and its likelihood ratio.
 import ./bench
-import ./plot { Bands, CountTicks, ValueTick, percent }
-import ./poisson { one_percent }
+import ./plot { Bands, ChanceAxis, ChanceBar, ChanceTicks, CountTicks, ValueTick, percent }
+import ./poisson
 import ./row { Row }
 
 // A phone keeps every third label of a crowded axis.
@@ -39,48 +39,35 @@ fn columns_of(row: Row, background: F64, shown: Bands) -> List<Column> {
 }
 
 pub view ProbabilityChart() {
-  highest = @columns.map(column => column.best_probability).max() else panic("a row has no counts")
-  tallest = highest.ceil_div(one_percent)
-  spacing = plot.tick_spacing(tallest, 5)
-  ceiling = tallest.ceil_div(spacing) * spacing
+  axis = ChanceAxis(@columns.map(column => column.best_probability), 5)
 
   <div class="plot">
     <svg id="probabilities" role="img" aria-label="The probability of each count">
-      for tick in 0..=ceiling by spacing {
-        <ValueTick y={percent(1.0 - F64(tick) / F64(ceiling))} label="{tick}%"/>
-      }
+      <ChanceTicks axis={axis}/>
       <CountTicks counts={@counts} thinning={phone_thinning}/>
       for column in @columns {
-        <Marks place={column.place}>
-          <Bar
-            count={column.count}
-            probability={column.best_probability}
-            ceiling={ceiling}
+        Column { count, place, probability, best_probability, .. } = column
+        <Marks place={place}>
+          <ChanceBar
+            counts={@counts}
+            axis={axis}
+            count={count}
+            chance={best_probability}
             class="best"
+            rx="2"
           />
-          <Bar
-            count={column.count}
-            probability={column.probability}
-            ceiling={ceiling}
+          <ChanceBar
+            counts={@counts}
+            axis={axis}
+            count={count}
+            chance={probability}
             class="trial"
+            rx="2"
           />
         </Marks>
       }
     </svg>
   </div>
-}
-
-// `ceiling` is the percentage at the top of the chart.
-view Bar(count: Int, probability: Int, ceiling: Int, ...rect) {
-  share = F64(probability) / F64(ceiling * one_percent)
-  <rect
-    x="{@counts.start(count, inset: 0.14)}%"
-    width="{@counts.length(0.72)}%"
-    y="{percent(1.0 - share)}%"
-    height="{percent(share)}%"
-    rx="2"
-    ...
-  />
 }
 
 pub view RatioChart() {
