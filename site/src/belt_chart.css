@@ -33,10 +33,6 @@
   :global(.panel:has(#warning)) .plot { min-height: clamp(11.5rem, 100dvh - 31rem, 15rem) }
 }
 
-@media (max-width: 26rem) {
-  #belt :global(.spare) { display: none }
-}
-
 @media (prefers-reduced-motion: no-preference) {
   .slice { animation: appear 0.5s ease-out }
 }

@@ -1,9 +1,10 @@
 // The belt, with counts across and signals upward.
 import ./bench
 import ./conclusion
+import ./count_ticks { CountTicks }
 import ./interval { Interval }
 import ./pacing
-import ./plot { Bands, CountTicks, ObservedLabel, ObservedLine, ValueTick }
+import ./plot { Bands, ObservedLabel, ObservedLine, ValueTick }
 
 // Beyond this many, rows are too thin to draw a line between.
 const most_ruled_rows = 81
@@ -48,7 +49,7 @@ pub view BeltChart() {
         on.pointercancel={@is_dragging = false}
       >
         <SignalTicks/>
-        <CountTicks counts={@counts}/>
+        <CountTicks chart={:belt} counts={@counts}/>
         <StackedRows/>
         <OpenRow/>
         <ObservedLine counts={@counts} observed={bench.observed}/>

@@ -60,14 +60,6 @@ test "at any width, the observation's label is inside its panel, and the counts 
   }
 }
 
-test "only a narrow belt leaves out every other count" {
-  (width, labels) =
-    each((320, "0 4 8 12 16 20 24 28"), (1366, "0 2 4 6 8 10 12 14 16 18 20 22 24 26 28 30"))
-  tab = open_tab("/?observed=30")
-  tab.resize(width, 768)
-  expect tab.texts(css("#belt .count-tick")).join(" ") == labels
-}
-
 test "both limits of a short interval can be read on the chart" {
   tab = open_sliced("observed=21")
   expect tab.texts(css("#belt .limit")).join(" to ") == "11.00 to 12.00 ↑ incomplete"

@@ -1,17 +1,18 @@
 // Each count that background alone might give: its upper end, and under that its chance.
 import ./bench
+import ./count_ticks { CountTicks }
 import ./forecast { Band, Outcome }
 import ./plot {
-  Bands, ChanceAxis, ChanceBar, ChanceTicks, CountTicks, ObservedLabel, ObservedLine, ValueTick,
-  percent,
+  Bands, ChanceAxis, ChanceBar, ChanceTicks, ObservedLabel, ObservedLine, ValueTick, percent,
 }
 import ./row { Signal, events }
 
 // The axis goes a little past the highest end, which leaves room for a band that has no top.
 const headroom = 1.12
 
-// Any more would run together on a phone.
-const most_count_ticks = 12
+// An upper end's mark is 9 pixels wide, so any more would touch in the smallest phone's chart, of
+// 231 pixels. They're crowded, and a phone draws them smaller.
+const most_uncrowded_counts = 24
 
 live counts = Bands { last: bench.expected.outcomes.size - 1 }
 
@@ -21,7 +22,7 @@ live highest_end = bench.expected.outcomes.map(outcome => outcome.upper_end.sign
 live axis_top = max(@highest_end.to_int(:ceiling), 1)
 
 pub view ForecastChart() {
-  <figure class.crowded={@counts.size() > 24}>
+  <figure class.crowded={@counts.size() > most_uncrowded_counts}>
     <figcaption class="axis-title">
       <strong>"Upper end"</strong>" of each count’s interval."
     </figcaption>
@@ -46,7 +47,7 @@ view UpperEnds() {
       for signal in 0..=@axis_top by plot.tick_spacing(@axis_top, 8) {
         <ValueTick y={y_of(Signal.units(signal * 100))} label="{signal}"/>
       }
-      <CountTicks counts={@counts} most={most_count_ticks}/>
+      <CountTicks chart={:forecast} counts={@counts}/>
       <Shading band={:outer}/>
       <Shading band={:inner}/>
       <line class="median" x1="0" x2="100%" y1="{median}%" y2="{median}%"/>
@@ -86,7 +87,7 @@ view Chances() {
   <div class="plot chances">
     <svg id="chances" role="img" aria-label="The chance of each count from background alone">
       <ChanceTicks axis={axis}/>
-      <CountTicks counts={@counts} most={most_count_ticks}/>
+      <CountTicks chart={:forecast} counts={@counts}/>
       for outcome in bench.expected.outcomes {
         <ChanceBar
           counts={@counts}

@@ -25,28 +25,6 @@ pub fn tick_spacing(span: Int, most: Int) -> Int {
   [1, 2, 5, 10, 20, 50].first_where(spacing => span <= spacing * most) else 100
 }
 
-// Any more wouldn't have a digit's width between them on a small phone.
-const most_narrow_ticks = 11
-
-// If there are too many for a phone, all but one in every `thinning` are marked as spare, for a
-// chart to hide there.
-pub view CountTicks(counts: Bands, most: Int = 16, thinning: Int = 2) {
-  spacing = tick_spacing(counts.size(), most)
-  is_crowded = counts.size() > spacing * most_narrow_ticks
-
-  for count in counts.first..=counts.last if count % spacing == 0 {
-    <text
-      class="count-tick"
-      class.spare={is_crowded and count / spacing % thinning != 0}
-      x="{counts.middle(count)}%"
-      y="100%"
-      dy="16"
-    >
-      "{count}"
-    </text>
-  }
-}
-
 pub view ValueTick(y: F64, label: Str) {
   <g class="value-tick">
     <line x1="0" x2="100%" y1="{y}%" y2="{y}%"/>

@@ -23,7 +23,3 @@
 @container (max-width: 18rem) {
   .plot .rank { font-size: 9px }
 }
-
-@media (max-width: 26rem) {
-  .plot :global(.spare) { display: none }
-}

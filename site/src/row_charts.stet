@@ -1,11 +1,18 @@
 // The open row's counts: how probable each one is, and its likelihood ratio.
 import ./bench
-import ./plot { Bands, ChanceAxis, ChanceBar, ChanceTicks, CountTicks, ValueTick, percent }
+import ./count_ticks { CountTicks }
+import ./plot { Bands, ChanceAxis, ChanceBar, ChanceTicks, ValueTick, percent }
 import ./poisson
 import ./row { Row }
 
-// A phone keeps every third label of a crowded axis.
-const phone_thinning = 3
+// In small type, a rank of two digits needs 11 pixels. The smallest phone's chart, of 231 pixels,
+// has that for 21 counts. Any more are crowded: they get small type, and a chart of up to 29rem
+// shows only the newest rank.
+const most_uncrowded_counts = 21
+
+// A chart of 29rem, or 464 pixels, has it for 41. Any more are packed, and show only the newest
+// rank at any width.
+const most_unpacked_counts = 41
 
 // `place` is the count's position in the ranking, from zero.
 data Column { key count: Int, place: Int, probability: Int, best_probability: Int, ratio: F64 }
@@ -44,7 +51,7 @@ pub view ProbabilityChart() {
   <div class="plot">
     <svg id="probabilities" role="img" aria-label="The probability of each count">
       <ChanceTicks axis={axis}/>
-      <CountTicks counts={@counts} thinning={phone_thinning}/>
+      <CountTicks chart={:row} counts={@counts}/>
       for column in @columns {
         Column { count, place, probability, best_probability, .. } = column
         <Marks place={place}>
@@ -71,12 +78,16 @@ pub view ProbabilityChart() {
 }
 
 pub view RatioChart() {
-  <div class="plot ranked" class.crowded={@counts.size() > 21} class.packed={@counts.size() > 41}>
+  <div
+    class="plot ranked"
+    class.crowded={@counts.size() > most_uncrowded_counts}
+    class.packed={@counts.size() > most_unpacked_counts}
+  >
     <svg id="ratios" role="img" aria-label="The likelihood ratio and rank of each count">
       for tick in [0, 5, 10] {
         <ValueTick y={F64(100 - tick * 10)} label={(F64(tick) / 10.0).to_fixed(1)}/>
       }
-      <CountTicks counts={@counts} thinning={phone_thinning}/>
+      <CountTicks chart={:row} counts={@counts}/>
       if bench.work.entered().last() is some(newest) {
         y = percent(1.0 - newest.ratio)
         <line class="waterline" x1="0" x2="100%" y1="{y}%" y2="{y}%"/>

@@ -1,0 +1,3 @@
+@media (max-width: 26rem) {
+  .spare { display: none }
+}
