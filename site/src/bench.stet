@@ -1,5 +1,5 @@
-// The page's state, and the changes that can be made to it: the experiment, and how far its belt has
-// been built. Nothing here waits. What does is in playback.stet, pacing.stet and address_bar.stet.
+// The page's state, and the changes that can be made to it. Whatever waits for a timer or a frame
+// is in playback.stet, pacing.stet or address_bar.stet.
 import ./address
 import ./belt { Belt }
 import ./construction { Construction }
@@ -108,7 +108,10 @@ pub fn set_grid(grid: Grid) { rebuild(@work.belt.background, @work.belt.confiden
 
 pub fn extend_grid() { set_grid(interval.grid_with_room(@work.belt, @observed)) }
 pub fn extend_grid_for_forecast() { set_grid(forecast.grid_with_room(@work.belt)) }
-pub fn refine_grid() { set_grid(Grid { ..@work.belt.grid, step: standing.final_step }) }
+
+pub fn refine_grid() {
+  set_grid(Grid { ..@work.belt.grid, step: standing.final_step })
+}
 
 // This chooses a background, so it drops any slide that's waiting for a frame. Otherwise that older
 // slide would undo it. A change that leaves the background alone lets the slide go ahead.

@@ -52,7 +52,11 @@ pub data Caption { figure: Text, note: Text? = none }
 // What the chart writes at the interval's upper end.
 pub fn upper_label(found: Finding) -> Caption? {
   figure = "{(try found.span).upper}"
-  if found.standing == :incomplete { Caption { figure, note: "↑ incomplete" } } else { Caption { figure } }
+  if found.standing == :incomplete {
+    Caption { figure, note: "↑ incomplete" }
+  } else {
+    Caption { figure }
+  }
 }
 
 pub fn explain(found: Finding) -> Text {
@@ -111,7 +115,9 @@ pub proof fn an_incomplete_interval_says_so(belt: Belt, observed: Int, span: Int
   claim if Finding(belt, observed) returns found {
     (if badge(found) returns text { text == "Incomplete, {belt.confidence.label} CL" })
       and (if limits(found) returns text { text == "{lower} to at least {upper}" })
-      and (if upper_label(found) returns label { label?.figure == "{upper}" and label?.note == "↑ incomplete" })
+      and (if upper_label(found) returns label {
+        label?.figure == "{upper}" and label?.note == "↑ incomplete"
+      })
   }
 }
 
@@ -127,7 +133,9 @@ pub proof fn a_provisional_interval_says_so(belt: Belt, observed: Int, span: Int
       text == (if span.first == 0 { "Provisional upper limit" } else { "Provisional two-sided" })
     })
       and (if limits(found) returns text { text == "{lower} to {upper} on this grid" })
-      and (if upper_label(found) returns label { label?.figure == "{upper}" and label?.note is none })
+      and (if upper_label(found) returns label {
+        label?.figure == "{upper}" and label?.note is none
+      })
   }
 }
 
@@ -148,7 +156,9 @@ pub proof fn a_final_interval_is_written_as_limits(belt: Belt, observed: Int, sp
         }
     })
       and (if limits(found) returns text { text == "{lower} ≤ μ ≤ {upper}" })
-      and (if upper_label(found) returns label { label?.figure == "{upper}" and label?.note is none })
+      and (if upper_label(found) returns label {
+        label?.figure == "{upper}" and label?.note is none
+      })
   }
 }
 

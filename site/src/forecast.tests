@@ -78,7 +78,7 @@ test "extending the grid lowers no figure, and changes no complete one" (
   })
 }
 
-test "extending a grid from a gap, an event at a time, lowers no figure and changes no complete one" {
+test "extending from a gap, an event at a time, lowers no figure and changes no complete one" {
   short = Grid { top: each(1..17), step: :twentieth }
   check_extension(2.5, :cl90, short, Grid { ..short, top: short.top + 1 })
 }

@@ -1,5 +1,5 @@
-// Helpers that read the page back: the result's words, the charts in their own units, and any labels
-// that are in the way.
+// Helpers that read the page back: the result's words, the charts in their own units, and any
+// labels that are in the way.
 import test_tabs { BoundingBox, BrowserTab, css }
 
 // An attribute such as x="12.5%", for an axis that's `span` units long.
@@ -20,7 +20,11 @@ pub data BeltSize { columns: F64, rows: F64 }
 pub const opening_belt = BeltSize { columns: 23.0, rows: 49.0 }
 
 // Each rectangle in a group of the belt, as its count, its first row and its last row.
-pub fn belt_cells(tab: BrowserTab, group: Str, size: BeltSize = opening_belt) -> List<(Int, Int, Int)> {
+pub fn belt_cells(
+  tab: BrowserTab,
+  group: Str,
+  size: BeltSize = opening_belt,
+) -> List<(Int, Int, Int)> {
   BeltSize { columns, rows } = size
   List.filled_by(tab.count(css("#belt {group} > *")), at => {
     child = "#belt {group} > :nth-child({at + 1})"

@@ -87,8 +87,7 @@ test "while a key is held on the slider, each result belongs to the background t
     belt = Belt(background, :cl90, Grid { top: 10, step: :quarter })
     expect tab.value("Expected background") == "{background}"
     expect tab.value("Slide the background") == "{background}"
-    expect tab.texts(css("#limits"))
-      == [conclusion.limits(Finding(belt, 4))]
+    expect tab.texts(css("#limits")) == [conclusion.limits(Finding(belt, 4))]
   }
 }
 

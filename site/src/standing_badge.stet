@@ -14,7 +14,9 @@ pub view StandingBadge(standing: Standing, label: Str, on.extend, ...span) {
   </span>
   match standing {
     :incomplete => <button class="small extend" on.click={on.extend()}>"Extend the grid"</button>
-    :provisional => <button class="small" on.click={bench.refine_grid()}>"Refine to {final_step.size}"</button>
+    :provisional => <button class="small" on.click={bench.refine_grid()}>
+      "Refine to {final_step.size}"
+    </button>
     :final => {}
   }
 }
