@@ -1,7 +1,7 @@
 // The expected figures in the page tests were worked out separately, in 40-digit arithmetic.
 import test_tabs { css, open_tab }
-import ./browsing { enter, in_result }
-import ./reading { belt_cells }
+import ./browsing { enter, in_forecast, in_result }
+import ./reading { belt_cells, conclusion_of }
 
 with test_tabs
 
@@ -26,6 +26,29 @@ test "a row enters the belt count by count, and is stacked when it's full" {
   expect belt_cells(tab, ".open-row") == [(4, 5, 5)]
   tab.click("Previous row")
   expect belt_cells(tab, ".open-row").map(cell => cell.0) == [4, 5, 3, 2, 6, 1, 7]
+}
+
+test "the example in README.md runs as it's shown" {
+  tab = open_tab("/")
+  enter(tab, "Expected background", "1.5")
+  enter(tab, "Events observed", "2")
+  enter(tab, "Exposure", "2.5")
+  tab.click("Finish and slice")
+  expect conclusion_of(tab) == ["0.00 to 4.25 on this grid", "Provisional upper limit"]
+
+  tab.click(in_result("Refine to 0.01"))
+  result: List<Text> = [
+    "0.00 ≤ μ ≤ 4.41",
+    "0 ≤ rate ≤ 1.77 events per tonne-year",
+    "Upper limit, 90% CL",
+  ]
+  expect tab.texts(css("#limits, #rates, #verdict, #warning")) == result
+
+  sensitivity = css("#forecast dl > :last-child .figure, #forecast .badge")
+  expect tab.texts(sensitivity) == ["at least 3.61", "Incomplete, 90% CL"]
+  tab.click(in_forecast("Extend the grid"))
+  expect tab.texts(sensitivity) == ["3.61", "Expected, 90% CL"]
+  expect tab.texts(css("#limits, #rates, #verdict, #warning")) == result
 }
 
 test "the largest experiment works on the finest grid" {
